@@ -4,11 +4,19 @@
 pub module
 
 import arrays
-import ./layout { Layout }
+import ./layout { Layout, Service }
 import ./process { Process }
+import ./record
 
 pub type Refusal = process.Refusal
+pub type ServiceId = layout.ServiceId
 pub type Usage = layout.Usage
+
+// What an app pays for each service that exists, whether or not it uses it.
+pub const directory_entry_size = layout.entry_size
+
+// What an app pays for each service that it uses, on top of that service's state size.
+pub const record_header_size = record.header_size
 
 // An app's position in the allotments that the kernel was made with. The host knows which app is
 // calling, so an id that's out of range is the host's bug, and panics.
@@ -33,11 +41,15 @@ data Slot { start: Size, end: Size, process: Process }
 pub type Kernel<ram_size, app_count, service_count> {
   ram: [u8; ram_size],
   slots: [Slot; app_count],
+  state_sizes: [u32; service_count],
 }
 
-// Gives each app its allotment of the RAM, in bytes. The apps start with no data.
-pub fn Kernel.new(allotments: [u32; app_count]) -> Kernel<ram_size, app_count, service_count>
-    fails BootError {
+// Gives each app its allotment of the RAM, and says how much state each service keeps for an app
+// that uses it. Both are in bytes. The apps start with no data.
+pub fn Kernel.new(
+  allotments: [u32; app_count],
+  state_sizes: [u32; service_count],
+) -> Kernel<ram_size, app_count, service_count> fails BootError {
   var end = 0
   slots: [Slot; app_count] = arrays.filled_by(app => {
     layout = Layout.new(allotments[app], service_count)
@@ -48,7 +60,7 @@ pub fn Kernel.new(allotments: [u32; app_count]) -> Kernel<ram_size, app_count, s
     Slot { start, end, process: Process.new(layout) }
   })
 
-  Kernel { ram: [0; ram_size], slots }
+  Kernel { ram: [0; ram_size], slots, state_sizes }
 }
 
 pub fn Kernel.usage(self, app: AppId) -> Usage { @slots[u32(app)].process.layout.usage() }
@@ -66,6 +78,26 @@ pub fn Kernel.load(edit self, app: AppId, address: u32, edit into: [u8]) fails R
 // Writes the app's data, as the app would.
 pub fn Kernel.store(edit self, app: AppId, address: u32, bytes: [u8]) fails Refusal {
   @in_app(app, (edit process, edit memory) => process.store(edit memory, address, bytes))
+}
+
+// Lets the service read and write part of the app's data while it runs one of the app's jobs. This
+// replaces any earlier loan to that service, so a size of 0 takes the buffer back.
+pub fn Kernel.lend(edit self, app: AppId, service: ServiceId, address: u32, size: u32)
+    fails Refusal {
+  known = @service(service)
+  @in_app(app, (edit process, edit memory) => process.lend(edit memory, known, address, size))
+}
+
+// Asks for a callback when one of the app's jobs on the service finishes. The handler is any number
+// that tells the app what to run, and none unsubscribes.
+pub fn Kernel.subscribe(edit self, app: AppId, service: ServiceId, handler: u32?) fails Refusal {
+  known = @service(service)
+  @in_app(app, (edit process, edit memory) => process.subscribe(edit memory, known, handler))
+}
+
+// A service's id comes from the app, so it can be anything.
+fn Kernel.service(self, id: ServiceId) -> Service {
+  Service { id, state_size: @state_sizes.get(u32(id)) else fail Refusal.no_such_service }
 }
 
 // Every change to an app goes through here, and is given that app and its memory alone.

@@ -2,10 +2,18 @@ const metering = AppId(0)
 const display = AppId(1)
 const payment = AppId(2)
 
+const meter = ServiceId(0)
+const screen = ServiceId(1)
+const reader = ServiceId(2)
+
+const state_sizes: [u32; 3] = [4, 0, 100]
+const meter_record = record_header_size + 4
+const reader_record = record_header_size + 100
+
 type Board = Kernel<1024, 3, 3>
 
 // Each app's directory takes 12 of its bytes.
-fn boot() -> Board { Board.new([256, 512, 256]) }
+fn boot() -> Board { Board.new([256, 512, 256], state_sizes) }
 
 fn Kernel.bytes_at(edit self, app: AppId, address: u32, size: Size) -> List<u8> {
   var bytes = List.filled(size, u8(0xff))
@@ -14,10 +22,11 @@ fn Kernel.bytes_at(edit self, app: AppId, address: u32, size: Size) -> List<u8> 
 }
 
 test "the allotments have to fit the RAM, and hold a directory" {
-  expect Board.new([256, 512, 257]) fails :not_enough_ram
-  expect Board.new([0xffff_ffff, 0xffff_ffff, 14]) fails :not_enough_ram
-  expect Board.new([12, 11, 12]) fails :allotment_too_small(AppId(1))
-  expect Board.new([12, 12, 12]).usage(payment) == Usage { data: 0, free: 0, records: 12 }
+  expect Board.new([256, 512, 257], state_sizes) fails :not_enough_ram
+  expect Board.new([0xffff_ffff, 0xffff_ffff, 14], state_sizes) fails :not_enough_ram
+  expect Board.new([12, 11, 12], state_sizes) fails :allotment_too_small(AppId(1))
+  expect Board.new([12, 12, 12], state_sizes).usage(payment)
+    == Usage { data: 0, free: 0, records: 12 }
 }
 
 test "an app can take all of its own free space, and no more" {
@@ -55,4 +64,55 @@ test "an app can't reach past its data" {
   } else {
     expect kernel.bytes_at(metering, address, 2) fails :outside_data
   }
+}
+
+test "a record is carved on an app's first use of a service, from that app alone" {
+  var kernel = boot()
+  kernel.resize_data(payment, 20)
+  kernel.subscribe(payment, reader, 1)
+  used = Usage { data: 20, free: 224 - reader_record, records: 12 + reader_record }
+  expect kernel.usage(payment) == used
+
+  kernel.lend(payment, reader, 0, 20)
+  expect kernel.usage(payment) == used
+  expect kernel.usage(metering).records == 12
+}
+
+test "a record can take the last free byte, but not a byte of data" {
+  var kernel = boot()
+  kernel.resize_data(metering, 245 - meter_record)
+  expect kernel.subscribe(metering, meter, 1) fails :out_of_memory
+  kernel.resize_data(metering, 244 - meter_record)
+  kernel.subscribe(metering, meter, 1)
+  expect kernel.usage(metering).free == 0
+  expect kernel.resize_data(metering, 245 - meter_record) fails :out_of_memory
+}
+
+test "old data doesn't show through a new record" {
+  var kernel = boot()
+  kernel.resize_data(metering, 244)
+  kernel.store(metering, 0, [0xff; 244])
+  kernel.resize_data(metering, 1)
+  kernel.subscribe(metering, meter, 1)
+  kernel.resize_data(metering, 0)  // A forged loan would refuse this.
+}
+
+test "a refused call carves nothing, and nor does giving up what the app never had" {
+  var kernel = boot()
+  kernel.resize_data(display, 8)
+  expect kernel.lend(display, screen, each(5, 0xffff_ffff), 4) fails :outside_data
+  expect kernel.lend(display, ServiceId(each(3, 0xffff_ffff)), 0, 4) fails :no_such_service
+  kernel.lend(display, screen, 8, 0)
+  kernel.subscribe(display, screen, none)
+  expect kernel.usage(display).records == 12
+}
+
+test "data can't be given up while it's lent" {
+  var kernel = boot()
+  kernel.resize_data(display, 100)
+  kernel.lend(display, reader, 10, 20)
+  kernel.resize_data(display, 30)
+  expect kernel.resize_data(display, 29) fails :still_lent
+  kernel.lend(display, reader, 30, 0)
+  kernel.resize_data(display, 0)
 }

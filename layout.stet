@@ -4,10 +4,21 @@
 //     0          data_end        records_start                allotment
 //     | app data |  free space   | records … | directory      |
 //
-// The directory has a word for each service. A layout doesn't hold the memory that it describes, so
-// its methods are passed that app's bytes, and can't reach any others.
+// The directory has a word for each service, which is how far its record starts below the
+// directory, or 0 if it has none. A layout doesn't hold the memory that it describes, so its
+// methods are passed that app's bytes, and can't reach any others.
 
-const entry_size = 4
+import ./record { Header, header_size }
+
+pub const entry_size = 4
+
+// A service's position among those that the kernel was made with.
+pub type ServiceId = distinct u32
+
+// What an app needs to know of a service, to make room for it.
+pub data Service { id: ServiceId, state_size: u32 }
+
+pub fn Service.record_size(self) -> Int { header_size + Int(@state_size) }
 
 // How an app's allotment is being used, in bytes.
 pub data Usage { data: Int, free: Int, records: Int }
@@ -40,4 +51,39 @@ pub fn Layout.resize_data(edit self, edit memory: [u8], size: u32) -> Bool {
   if size > @data_end { memory[@data_end..size].fill(0) }
   @data_end = size
   true
+}
+
+pub fn Layout.service_count(self) -> Int { (@allotment - @directory_start) / entry_size }
+
+fn Layout.entry_address(self, service: ServiceId) -> Int {
+  @directory_start + entry_size * Int(u32(service))
+}
+
+// Returns the address of the service's record, if the app has used that service.
+pub fn Layout.find(self, memory: [u8], service: ServiceId) -> Int? {
+  depth = memory.load_le32(@entry_address(service))
+  if depth == 0 { none } else { Int(@directory_start) - depth }
+}
+
+// Makes a new record for the service, or returns false if there isn't enough free space.
+pub fn Layout.carve(edit self, edit memory: [u8], service: Service) -> Bool {
+  start = @records_start - service.record_size()
+  if start < @data_end { return false }
+
+  // These bytes may once have been app data, which mustn't pass for a record's contents.
+  memory[start..@records_start].fill(0)
+  memory.store_le32(@entry_address(service.id), @directory_start - u32(start))
+  @records_start = u32(start)
+  true
+}
+
+// Returns the header of the service's record. If there's no record, that's a new one's header.
+pub fn Layout.header(self, memory: [u8], service: ServiceId) -> Header {
+  address = @find(memory, service) else return Header {}
+  Header.load(memory[address..@directory_start])
+}
+
+pub fn Layout.set_header(self, edit memory: [u8], service: ServiceId, header: Header) {
+  address = @find(memory, service) else panic("a record is carved before it's changed")
+  header.store(edit memory[address..@directory_start])
 }

@@ -1,12 +1,15 @@
 // One app, as the kernel sees it. Its methods are the system calls, and they're passed only that
 // app's memory, so no answer can depend on what another app has done.
 
-import ./layout { Layout }
+import ./layout { Layout, Service, ServiceId }
+import ./record { Header, Loan }
 
 // Why a system call was refused.
 pub table Refusal | reason: Str {
   out_of_memory   | "the app's own memory is full"
   outside_data    | "that isn't inside the app's data"
+  no_such_service | "there's no such service"
+  still_lent      | "a service still has a buffer there"
 }
 
 Refusal is Shown {
@@ -18,7 +21,16 @@ pub type Process { pub readonly layout: Layout }
 pub fn Process.new(layout: Layout) -> Process { Process { layout } }
 
 pub fn Process.resize_data(edit self, edit memory: [u8], size: u32) {
+  if size < @layout.data_end and @has_lent_beyond(memory, size) { fail Refusal.still_lent }
   if not @layout.resize_data(edit memory, size) { fail Refusal.out_of_memory }
+}
+
+fn Process.has_lent_beyond(self, memory: [u8], address: u32) -> Bool {
+  for service in 0..@layout.service_count() {
+    if @layout.header(memory, ServiceId(u32(service))).loan.end > address { return true }
+  }
+
+  false
 }
 
 pub fn Process.load(self, memory: [u8], address: u32, edit into: [u8]) {
@@ -29,4 +41,27 @@ pub fn Process.load(self, memory: [u8], address: u32, edit into: [u8]) {
 pub fn Process.store(self, edit memory: [u8], address: u32, bytes: [u8]) {
   if not @layout.is_data(address, bytes.size) { fail Refusal.outside_data }
   memory[address..Int(address) + bytes.size].copy_from(bytes)
+}
+
+pub fn Process.lend(edit self, edit memory: [u8], service: Service, address: u32, size: u32) {
+  if not @layout.is_data(address, size) { fail Refusal.outside_data }
+  header = @layout.header(memory, service.id)
+  loan = if size == 0 { Loan {} } else { Loan { start: address, end: address + size } }
+  @save(edit memory, service, Header { ..header, loan })
+}
+
+pub fn Process.subscribe(edit self, edit memory: [u8], service: Service, handler: u32?) {
+  header = @layout.header(memory, service.id)
+  @save(edit memory, service, Header { ..header, handler })
+}
+
+// Stores a header, and first carves the record if this is the app's first use of the service. A
+// call does this after its other checks, so that a refusal costs the app nothing.
+fn Process.save(edit self, edit memory: [u8], service: Service, header: Header) {
+  if @layout.find(memory, service.id) is none {
+    if header == Header {} { return }  // Giving up what the app never had doesn't need a record.
+    if not @layout.carve(edit memory, service) { fail Refusal.out_of_memory }
+  }
+
+  @layout.set_header(edit memory, service.id, header)
 }
