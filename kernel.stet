@@ -8,6 +8,7 @@ import ./layout { Layout, Service }
 import ./process { Process }
 import ./record
 
+pub type Command = record.Command
 pub type Refusal = process.Refusal
 pub type ServiceId = layout.ServiceId
 pub type Usage = layout.Usage
@@ -34,6 +35,23 @@ BootError is Shown {
   }
 }
 
+// A request that a service has taken up. Its driver keeps this until the device is done, and then
+// completes it.
+pub type Job {
+  pub readonly service: ServiceId,
+  pub readonly app: AppId,
+  pub readonly command: Command,
+  number: Int,  // This tells a job from an earlier one that asked for the same thing.
+}
+
+// What became of a completion.
+pub type Outcome =
+  | finished
+  | not_running  // The job had already been completed, so nothing changed.
+
+// The kernel's side of a service. The waiting requests are in their apps' records, and not here.
+data Device { state_size: u32, job: Job? = none, jobs_started: Int = 0, next_turn: Size = 0 }
+
 // An app, and the part of the RAM that's its memory.
 data Slot { start: Size, end: Size, process: Process }
 
@@ -41,7 +59,7 @@ data Slot { start: Size, end: Size, process: Process }
 pub type Kernel<ram_size, app_count, service_count> {
   ram: [u8; ram_size],
   slots: [Slot; app_count],
-  state_sizes: [u32; service_count],
+  devices: [Device; service_count],
 }
 
 // Gives each app its allotment of the RAM, and says how much state each service keeps for an app
@@ -60,7 +78,8 @@ pub fn Kernel.new(
     Slot { start, end, process: Process.new(layout) }
   })
 
-  Kernel { ram: [0; ram_size], slots, state_sizes }
+  devices = arrays.map(state_sizes, state_size => Device { state_size })
+  Kernel { ram: [0; ram_size], slots, devices }
 }
 
 pub fn Kernel.usage(self, app: AppId) -> Usage { @slots[u32(app)].process.layout.usage() }
@@ -95,9 +114,61 @@ pub fn Kernel.subscribe(edit self, app: AppId, service: ServiceId, handler: u32?
   @in_app(app, (edit process, edit memory) => process.subscribe(edit memory, known, handler))
 }
 
+// Joins the apps that are waiting for the service.
+pub fn Kernel.request(edit self, app: AppId, service: ServiceId, command: Command) fails Refusal {
+  known = @service(service)
+  @in_app(app, (edit process, edit memory) => process.request(edit memory, known, command))
+}
+
+// Takes up the request of the next app in turn. It returns none if nobody is waiting, or if the
+// service's last job hasn't been completed.
+pub fn Kernel.start_job(edit self, service: ServiceId) -> Job? {
+  index = u32(service)
+  if @devices[index].job is not none { return none }
+  var turn = @devices[index].next_turn
+  for _ in 0..app_count {
+    app = AppId(u32(turn))
+    turn = if turn + 1 < app_count { turn + 1 } else { 0 }
+    command =
+      @in_app(app, (edit process, edit memory) => process.begin(edit memory, service)) else continue
+
+    edit device = @devices[index]
+    job = Job { service, app, command, number: device.jobs_started }
+    device = Device { ..device, job, jobs_started: job.number + 1, next_turn: turn }
+    return job
+  }
+
+  none
+}
+
+// Passes `work` the service's state for the job's app, and then the buffer that the app has lent.
+// If the job is over, it returns none without calling `work`.
+pub fn Kernel.enter<ram_size, app_count, service_count, R>(
+  edit self,
+  job: Job,
+  work: fn(edit [u8], edit [u8]) -> R,
+) -> R? {
+  if not @is_running(job) { return none }
+  service = Service { id: job.service, state_size: @devices[u32(job.service)].state_size }
+  some(
+    @in_app(job.app, (edit process, edit memory) => process.layout.open(edit memory, service, work))
+  )
+}
+
+// Ends a job, so that the service can start another.
+pub fn Kernel.complete(edit self, job: Job) -> Outcome {
+  if not @is_running(job) { return :not_running }
+  @devices[u32(job.service)].job = none
+  @in_app(job.app, (edit process, edit memory) => process.finish(edit memory, job.service))
+  :finished
+}
+
+fn Kernel.is_running(self, job: Job) -> Bool { @devices[u32(job.service)].job == job }
+
 // A service's id comes from the app, so it can be anything.
 fn Kernel.service(self, id: ServiceId) -> Service {
-  Service { id, state_size: @state_sizes.get(u32(id)) else fail Refusal.no_such_service }
+  device = @devices.get(u32(id)) else fail Refusal.no_such_service
+  Service { id, state_size: device.state_size }
 }
 
 // Every change to an app goes through here, and is given that app and its memory alone.

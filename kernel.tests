@@ -10,6 +10,8 @@ const state_sizes: [u32; 3] = [4, 0, 100]
 const meter_record = record_header_size + 4
 const reader_record = record_header_size + 100
 
+const ping = Command { operation: 1 }
+
 type Board = Kernel<1024, 3, 3>
 
 // Each app's directory takes 12 of its bytes.
@@ -115,4 +117,68 @@ test "data can't be given up while it's lent" {
   expect kernel.resize_data(display, 29) fails :still_lent
   kernel.lend(display, reader, 30, 0)
   kernel.resize_data(display, 0)
+}
+
+test "an app that's out of memory doesn't keep another from the same service" {
+  var kernel = boot()
+  kernel.resize_data(display, 500)
+  expect kernel.request(display, reader, ping) fails :out_of_memory
+  kernel.request(payment, reader, Command { operation: 2, argument: 150 })
+  job = try kernel.start_job(reader)
+  expect job.app == payment and job.command == Command { operation: 2, argument: 150 }
+}
+
+test "a service takes turns, however quickly an app asks again" {
+  var kernel = boot(), served = List<AppId>()
+  for app in [payment, display, metering] { kernel.request(app, screen, ping) }
+  for _ in 0..5 {
+    job = try kernel.start_job(screen)
+    expect kernel.start_job(screen) is none
+    expect kernel.complete(job) == :finished
+    served.push(job.app)
+    if job.app != display { kernel.request(job.app, screen, ping) }
+  }
+
+  expect served == [metering, display, payment, metering, payment]
+}
+
+test "an app can't ask again or change its loan until its request is over" {
+  var kernel = boot()
+  kernel.request(display, screen, ping)
+  if each(true, false) { _ = try kernel.start_job(screen) }
+  expect kernel.request(display, screen, ping) fails :busy
+  expect kernel.lend(display, screen, 0, 0) fails :busy
+  kernel.request(display, meter, ping)
+}
+
+test "a driver gets the lent buffer, and state that lasts from one job to the next" {
+  var kernel = boot()
+  kernel.resize_data(metering, 4)
+  kernel.lend(metering, meter, 1, 2)
+  for app in [metering, display, metering] {
+    kernel.request(app, meter, ping)
+    job = try kernel.start_job(meter)
+    sizes = kernel.enter(job, (edit state, edit buffer) => {
+      state.store_le32(0, state.load_le32(0) + 1)
+      buffer.fill(state[0])
+      (state.size, buffer.size)
+    })
+
+    expect sizes == (4, if app == metering { 2 } else { 0 })
+    _ = kernel.complete(job)
+  }
+
+  expect kernel.bytes_at(metering, 0, 4) == [0, 2, 2, 0]
+}
+
+test "a job that's completed twice doesn't end the next one" {
+  var kernel = boot()
+  kernel.request(metering, meter, ping)
+  first = try kernel.start_job(meter)
+  _ = kernel.complete(first)
+  kernel.request(metering, meter, ping)
+  second = try kernel.start_job(meter)
+  expect kernel.enter(first, (edit _, edit _) => true) is none
+  expect kernel.complete(first) == :not_running
+  expect kernel.complete(second) == :finished
 }

@@ -87,3 +87,21 @@ pub fn Layout.set_header(self, edit memory: [u8], service: ServiceId, header: He
   address = @find(memory, service) else panic("a record is carved before it's changed")
   header.store(edit memory[address..@directory_start])
 }
+
+// Passes `work` the service's state and the buffer that it was lent, and nothing else.
+pub fn Layout.open<R>(
+  self,
+  edit memory: [u8],
+  service: Service,
+  work: fn(edit [u8], edit [u8]) -> R,
+) -> R {
+  address = @find(memory, service.id) else panic("a job's app has a record")
+  loan = @header(memory, service.id).loan
+  state_start = address + header_size - @data_end
+  memory.edit_split(@data_end, (edit app_data, edit rest) => {
+    work(
+      edit rest[state_start..state_start + service.state_size],
+      edit app_data[loan.start..loan.end],
+    )
+  })
+}

@@ -2,7 +2,7 @@
 // app's memory, so no answer can depend on what another app has done.
 
 import ./layout { Layout, Service, ServiceId }
-import ./record { Header, Loan }
+import ./record { Command, Header, Loan }
 
 // Why a system call was refused.
 pub table Refusal | reason: Str {
@@ -10,6 +10,7 @@ pub table Refusal | reason: Str {
   outside_data    | "that isn't inside the app's data"
   no_such_service | "there's no such service"
   still_lent      | "a service still has a buffer there"
+  busy            | "the app's last request to that service isn't over"
 }
 
 Refusal is Shown {
@@ -46,6 +47,7 @@ pub fn Process.store(self, edit memory: [u8], address: u32, bytes: [u8]) {
 pub fn Process.lend(edit self, edit memory: [u8], service: Service, address: u32, size: u32) {
   if not @layout.is_data(address, size) { fail Refusal.outside_data }
   header = @layout.header(memory, service.id)
+  if header.progress is :waiting(_) | :running { fail Refusal.busy }
   loan = if size == 0 { Loan {} } else { Loan { start: address, end: address + size } }
   @save(edit memory, service, Header { ..header, loan })
 }
@@ -53,6 +55,12 @@ pub fn Process.lend(edit self, edit memory: [u8], service: Service, address: u32
 pub fn Process.subscribe(edit self, edit memory: [u8], service: Service, handler: u32?) {
   header = @layout.header(memory, service.id)
   @save(edit memory, service, Header { ..header, handler })
+}
+
+pub fn Process.request(edit self, edit memory: [u8], service: Service, command: Command) {
+  header = @layout.header(memory, service.id)
+  if header.progress is not :idle { fail Refusal.busy }
+  @save(edit memory, service, Header { ..header, progress: :waiting(command) })
 }
 
 // Stores a header, and first carves the record if this is the app's first use of the service. A
@@ -64,4 +72,17 @@ fn Process.save(edit self, edit memory: [u8], service: Service, header: Header) 
   }
 
   @layout.set_header(edit memory, service.id, header)
+}
+
+// Marks the app's waiting request as running, and returns it.
+pub fn Process.begin(self, edit memory: [u8], service: ServiceId) -> Command? {
+  header = @layout.header(memory, service)
+  :waiting(command) = header.progress else return none
+  @layout.set_header(edit memory, service, Header { ..header, progress: :running })
+  command
+}
+
+pub fn Process.finish(self, edit memory: [u8], service: ServiceId) {
+  header = @layout.header(memory, service)
+  @layout.set_header(edit memory, service, Header { ..header, progress: :idle })
 }

@@ -1,25 +1,41 @@
 // A service's record for one app, as it's kept in that app's memory. It's the kernel's header,
 // followed by the service's own state. A record that's all zeros is a new one.
 
-pub const header_size = 16
+pub const header_size = 24
 
 // Where each part of a header is.
 const is_subscribed_at = 0
+const progress_at = 1
 const handler_at = 4
 const loan_start_at = 8
 const loan_end_at = 12
+const request_at = 16
 
 // The addresses of a buffer in the app's data. It's 0..0 if nothing is lent.
 pub data Loan { start: u32 = 0, end: u32 = 0 }
 
-pub data Header { handler: u32? = none, loan: Loan = Loan {} }
+// What an app asks of a service. The service decides what the numbers mean.
+pub data Command { operation: u32, argument: u32 = 0 }
+
+// An app has one request at a time on each service, so the record always has room for it.
+pub type Progress = idle | waiting(Command) | running
+
+pub data Header { handler: u32? = none, loan: Loan = Loan {}, progress: Progress = :idle }
 
 pub fn Header.load(record: [u8]) -> Header {
   require record.size >= header_size
 
+  first = record.load_le32(request_at)
+  second = record.load_le32(request_at + 4)
   Header {
     handler: if record[is_subscribed_at] == 0 { none } else { record.load_le32(handler_at) },
     loan: Loan { start: record.load_le32(loan_start_at), end: record.load_le32(loan_end_at) },
+    progress: match record[progress_at] {
+      0 => :idle
+      1 => :waiting(Command { operation: first, argument: second })
+      2 => :running
+      else => panic("only the kernel writes a header")
+    },
   }
 }
 
@@ -30,4 +46,13 @@ pub fn Header.store(self, edit record: [u8]) {
   if @handler is some(handler) { record.store_le32(handler_at, handler) }
   record.store_le32(loan_start_at, @loan.start)
   record.store_le32(loan_end_at, @loan.end)
+  match @progress {
+    :idle => record[progress_at] = 0
+    :waiting(command) => {
+      record[progress_at] = 1
+      record.store_le32(request_at, command.operation)
+      record.store_le32(request_at + 4, command.argument)
+    }
+    :running => record[progress_at] = 2
+  }
 }
