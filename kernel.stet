@@ -8,9 +8,10 @@ import ./layout { Layout, Service }
 import ./process { Process }
 import ./record
 
+pub type Callback = process.Callback
 pub type Command = record.Command
 pub type Refusal = process.Refusal
-pub type ServiceId = layout.ServiceId
+pub type ServiceId = record.ServiceId
 pub type Usage = layout.Usage
 
 // What an app pays for each service that exists, whether or not it uses it.
@@ -46,8 +47,9 @@ pub type Job {
 
 // What became of a completion.
 pub type Outcome =
-  | finished
-  | not_running  // The job had already been completed, so nothing changed.
+  | queued          // The app has a callback to collect.
+  | not_subscribed  // The app didn't want a callback.
+  | not_running     // The job had already been completed, so nothing changed.
 
 // The kernel's side of a service. The waiting requests are in their apps' records, and not here.
 data Device { state_size: u32, job: Job? = none, jobs_started: Int = 0, next_turn: Size = 0 }
@@ -108,7 +110,7 @@ pub fn Kernel.lend(edit self, app: AppId, service: ServiceId, address: u32, size
 }
 
 // Asks for a callback when one of the app's jobs on the service finishes. The handler is any number
-// that tells the app what to run, and none unsubscribes.
+// that tells the app what to run, and none unsubscribes, which drops a callback that's queued.
 pub fn Kernel.subscribe(edit self, app: AppId, service: ServiceId, handler: u32?) fails Refusal {
   known = @service(service)
   @in_app(app, (edit process, edit memory) => process.subscribe(edit memory, known, handler))
@@ -118,6 +120,11 @@ pub fn Kernel.subscribe(edit self, app: AppId, service: ServiceId, handler: u32?
 pub fn Kernel.request(edit self, app: AppId, service: ServiceId, command: Command) fails Refusal {
   known = @service(service)
   @in_app(app, (edit process, edit memory) => process.request(edit memory, known, command))
+}
+
+// Removes the app's oldest callback from its queue, and returns it for the host to run.
+pub fn Kernel.next_callback(edit self, app: AppId) -> Callback? {
+  @in_app(app, (edit process, edit memory) => process.next_callback(edit memory))
 }
 
 // Takes up the request of the next app in turn. It returns none if nobody is waiting, or if the
@@ -155,12 +162,13 @@ pub fn Kernel.enter<ram_size, app_count, service_count, R>(
   )
 }
 
-// Ends a job, so that the service can start another.
-pub fn Kernel.complete(edit self, job: Job) -> Outcome {
+// Ends a job, so that the service can start another, and queues the app's callback with that value.
+pub fn Kernel.complete(edit self, job: Job, value: u32) -> Outcome {
   if not @is_running(job) { return :not_running }
   @devices[u32(job.service)].job = none
-  @in_app(job.app, (edit process, edit memory) => process.finish(edit memory, job.service))
-  :finished
+  @in_app(job.app, (edit process, edit memory) => {
+    if process.finish(edit memory, job.service, value) { Outcome.queued } else { :not_subscribed }
+  })
 }
 
 fn Kernel.is_running(self, job: Job) -> Bool { @devices[u32(job.service)].job == job }

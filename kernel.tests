@@ -23,6 +23,20 @@ fn Kernel.bytes_at(edit self, app: AppId, address: u32, size: Size) -> List<u8> 
   bytes
 }
 
+// Subscribes with a handler of 7, and has the service do one job at once.
+fn Kernel.serve(edit self, app: AppId, service: ServiceId, value: u32) {
+  @subscribe(app, service, 7)
+  @request(app, service, ping)
+  job = @start_job(service) else panic("the service is idle")
+  expect @complete(job, value) == :queued
+}
+
+fn Kernel.collect_values(edit self, app: AppId) -> List<u32> {
+  var values = List<u32>()
+  while @next_callback(app) is some(callback) { values.push(callback.value) }
+  values
+}
+
 test "the allotments have to fit the RAM, and hold a directory" {
   expect Board.new([256, 512, 257], state_sizes) fails :not_enough_ram
   expect Board.new([0xffff_ffff, 0xffff_ffff, 14], state_sizes) fails :not_enough_ram
@@ -134,7 +148,7 @@ test "a service takes turns, however quickly an app asks again" {
   for _ in 0..5 {
     job = try kernel.start_job(screen)
     expect kernel.start_job(screen) is none
-    expect kernel.complete(job) == :finished
+    expect kernel.complete(job, 0) == :not_subscribed
     served.push(job.app)
     if job.app != display { kernel.request(job.app, screen, ping) }
   }
@@ -165,7 +179,7 @@ test "a driver gets the lent buffer, and state that lasts from one job to the ne
     })
 
     expect sizes == (4, if app == metering { 2 } else { 0 })
-    _ = kernel.complete(job)
+    _ = kernel.complete(job, 0)
   }
 
   expect kernel.bytes_at(metering, 0, 4) == [0, 2, 2, 0]
@@ -175,10 +189,45 @@ test "a job that's completed twice doesn't end the next one" {
   var kernel = boot()
   kernel.request(metering, meter, ping)
   first = try kernel.start_job(meter)
-  _ = kernel.complete(first)
+  _ = kernel.complete(first, 0)
   kernel.request(metering, meter, ping)
   second = try kernel.start_job(meter)
   expect kernel.enter(first, (edit _, edit _) => true) is none
-  expect kernel.complete(first) == :not_running
-  expect kernel.complete(second) == :finished
+  expect kernel.complete(first, 0) == :not_running
+  expect kernel.complete(second, 0) == :not_subscribed
+}
+
+test "callbacks come once each, in the order that the jobs finished, to their own app" {
+  var kernel = boot()
+  kernel.serve(display, reader, 10)
+  kernel.serve(payment, reader, 99)
+  kernel.serve(display, meter, 20)
+  expect kernel.next_callback(display) == Callback { service: reader, handler: 7, value: 10 }
+  kernel.serve(display, reader, 30)
+  kernel.serve(display, screen, 40)
+  expect kernel.collect_values(display) == [20, 30, 40]
+  expect kernel.collect_values(payment) == [99]
+}
+
+test "an app that doesn't collect its callback holds up only itself" {
+  var kernel = boot()
+  kernel.serve(display, reader, 10)
+  expect kernel.request(display, reader, ping) fails :busy
+  kernel.serve(payment, reader, 20)
+}
+
+test "unsubscribing drops that callback, wherever it is in the queue" {
+  var kernel = boot(), values: List<u32> = [0, 1, 2]
+  for value in values { kernel.serve(display, ServiceId(value), value) }
+  dropped = values.remove(each(0..3))
+  kernel.subscribe(display, ServiceId(dropped), none)
+  kernel.serve(display, ServiceId(dropped), 9)
+  expect kernel.collect_values(display) == values + [9]
+}
+
+test "a queued callback goes to the app's latest handler" {
+  var kernel = boot()
+  kernel.serve(display, screen, 10)
+  kernel.subscribe(display, screen, 0)
+  expect kernel.next_callback(display) == Callback { service: screen, handler: 0, value: 10 }
 }

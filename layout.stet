@@ -8,12 +8,9 @@
 // directory, or 0 if it has none. A layout doesn't hold the memory that it describes, so its
 // methods are passed that app's bytes, and can't reach any others.
 
-import ./record { Header, header_size }
+import ./record { Header, ServiceId, header_size }
 
 pub const entry_size = 4
-
-// A service's position among those that the kernel was made with.
-pub type ServiceId = distinct u32
 
 // What an app needs to know of a service, to make room for it.
 pub data Service { id: ServiceId, state_size: u32 }

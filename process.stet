@@ -1,8 +1,8 @@
 // One app, as the kernel sees it. Its methods are the system calls, and they're passed only that
 // app's memory, so no answer can depend on what another app has done.
 
-import ./layout { Layout, Service, ServiceId }
-import ./record { Command, Header, Loan }
+import ./layout { Layout, Service }
+import ./record { Command, Header, Loan, Progress, Queued, ServiceId }
 
 // Why a system call was refused.
 pub table Refusal | reason: Str {
@@ -17,7 +17,16 @@ Refusal is Shown {
   fn text(self) -> Text { @reason }
 }
 
-pub type Process { pub readonly layout: Layout }
+// Tells an app that its job on a service has finished, with the value that the driver gave.
+pub data Callback { service: ServiceId, handler: u32, value: u32 }
+
+pub type Process {
+  pub readonly layout: Layout,
+
+  // The queue of callbacks is a ring through the app's records, so it can't overflow. The newest
+  // one links to the oldest.
+  newest_callback: ServiceId? = none,
+}
 
 pub fn Process.new(layout: Layout) -> Process { Process { layout } }
 
@@ -55,6 +64,7 @@ pub fn Process.lend(edit self, edit memory: [u8], service: Service, address: u32
 pub fn Process.subscribe(edit self, edit memory: [u8], service: Service, handler: u32?) {
   header = @layout.header(memory, service.id)
   @save(edit memory, service, Header { ..header, handler })
+  if handler is none and header.progress is :queued(_) { @unqueue(edit memory, service.id) }
 }
 
 pub fn Process.request(edit self, edit memory: [u8], service: Service, command: Command) {
@@ -76,13 +86,70 @@ fn Process.save(edit self, edit memory: [u8], service: Service, header: Header) 
 
 // Marks the app's waiting request as running, and returns it.
 pub fn Process.begin(self, edit memory: [u8], service: ServiceId) -> Command? {
-  header = @layout.header(memory, service)
-  :waiting(command) = header.progress else return none
-  @layout.set_header(edit memory, service, Header { ..header, progress: :running })
+  :waiting(command) = @layout.header(memory, service).progress else return none
+  @set_progress(edit memory, service, :running)
   command
 }
 
-pub fn Process.finish(self, edit memory: [u8], service: ServiceId) {
-  header = @layout.header(memory, service)
-  @layout.set_header(edit memory, service, Header { ..header, progress: :idle })
+// Ends the app's running request, and queues its callback. It returns false if the app isn't
+// subscribed.
+pub fn Process.finish(edit self, edit memory: [u8], service: ServiceId, value: u32) -> Bool {
+  if @layout.header(memory, service).handler is none {
+    @set_progress(edit memory, service, :idle)
+    return false
+  }
+
+  var oldest = service
+  if @newest_callback is some(newest) {
+    oldest = @queued(memory, newest).next
+    @link(edit memory, newest, service)
+  }
+
+  @set_progress(edit memory, service, :queued(Queued { value, next: oldest }))
+  @newest_callback = service
+  true
+}
+
+pub fn Process.next_callback(edit self, edit memory: [u8]) -> Callback? {
+  service = @queued(memory, try @newest_callback).next
+  value = @queued(memory, service).value
+  handler = @layout.header(memory, service).handler else panic("unsubscribing drops the callback")
+  @unqueue(edit memory, service)
+  Callback { service, handler, value }
+}
+
+// Takes a callback out of the queue, which lets the app ask that service again.
+fn Process.unqueue(edit self, edit memory: [u8], service: ServiceId) {
+  previous = @queued_before(memory, service)
+  @link(edit memory, previous, @queued(memory, service).next)
+  @set_progress(edit memory, service, :idle)
+  if @newest_callback == service {
+    @newest_callback = if previous == service { none } else { previous }
+  }
+}
+
+// The search starts at the newest callback, so it takes one step for the oldest.
+fn Process.queued_before(self, memory: [u8], service: ServiceId) -> ServiceId {
+  var previous = @newest_callback else panic("a queue that has a callback has a newest one")
+  for _ in 0..@layout.service_count() {
+    next = @queued(memory, previous).next
+    if next == service { return previous }
+    previous = next
+  }
+
+  panic("every queued callback is in the ring")
+}
+
+fn Process.queued(self, memory: [u8], service: ServiceId) -> Queued {
+  :queued(queued) =
+    @layout.header(memory, service).progress else panic("the ring has only queued callbacks")
+  queued
+}
+
+fn Process.link(self, edit memory: [u8], service: ServiceId, next: ServiceId) {
+  @set_progress(edit memory, service, :queued(Queued { ..@queued(memory, service), next }))
+}
+
+fn Process.set_progress(self, edit memory: [u8], service: ServiceId, progress: Progress) {
+  @layout.set_header(edit memory, service, Header { ..@layout.header(memory, service), progress })
 }

@@ -11,14 +11,22 @@ const loan_start_at = 8
 const loan_end_at = 12
 const request_at = 16
 
+// A service's position among those that the kernel was made with.
+pub type ServiceId = distinct u32
+
 // The addresses of a buffer in the app's data. It's 0..0 if nothing is lent.
 pub data Loan { start: u32 = 0, end: u32 = 0 }
 
 // What an app asks of a service. The service decides what the numbers mean.
 pub data Command { operation: u32, argument: u32 = 0 }
 
-// An app has one request at a time on each service, so the record always has room for it.
-pub type Progress = idle | waiting(Command) | running
+// A job's result that the app hasn't collected, and the service whose callback is next in the
+// queue.
+pub data Queued { value: u32, next: ServiceId }
+
+// An app has one request at a time on each service, so the record always has room for it, and then
+// for its callback.
+pub type Progress = idle | waiting(Command) | running | queued(Queued)
 
 pub data Header { handler: u32? = none, loan: Loan = Loan {}, progress: Progress = :idle }
 
@@ -34,6 +42,7 @@ pub fn Header.load(record: [u8]) -> Header {
       0 => :idle
       1 => :waiting(Command { operation: first, argument: second })
       2 => :running
+      3 => :queued(Queued { value: first, next: ServiceId(second) })
       else => panic("only the kernel writes a header")
     },
   }
@@ -54,5 +63,10 @@ pub fn Header.store(self, edit record: [u8]) {
       record.store_le32(request_at + 4, command.argument)
     }
     :running => record[progress_at] = 2
+    :queued(queued) => {
+      record[progress_at] = 3
+      record.store_le32(request_at, queued.value)
+      record.store_le32(request_at + 4, u32(queued.next))
+    }
   }
 }
