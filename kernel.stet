@@ -42,6 +42,7 @@ pub type Job {
   pub readonly service: ServiceId,
   pub readonly app: AppId,
   pub readonly command: Command,
+  life: Int,    // Which of the app's lives made the request.
   number: Int,  // This tells a job from an earlier one that asked for the same thing.
 }
 
@@ -49,6 +50,7 @@ pub type Job {
 pub type Outcome =
   | queued          // The app has a callback to collect.
   | not_subscribed  // The app didn't want a callback.
+  | stale           // The app has crashed or restarted since it asked, so it isn't told.
   | not_running     // The job had already been completed, so nothing changed.
 
 // The kernel's side of a service. The waiting requests are in their apps' records, and not here.
@@ -86,19 +88,35 @@ pub fn Kernel.new(
 
 pub fn Kernel.usage(self, app: AppId) -> Usage { @slots[u32(app)].process.layout.usage() }
 
+pub fn Kernel.has_crashed(self, app: AppId) -> Bool { @slots[u32(app)].process.has_crashed }
+
+// Counts the app's earlier lives. A life ends with a crash or a restart.
+pub fn Kernel.life(self, app: AppId) -> Int { @slots[u32(app)].process.life }
+
+// Stops the app, and frees its data and records. Its calls are refused until it's restarted. A job
+// that a service has already started for it still has to be completed.
+pub fn Kernel.crash(edit self, app: AppId) {
+  @in_app(app, (edit process, edit memory) => process.crash(edit memory))
+}
+
+// Starts the app again with nothing, whether or not it had crashed.
+pub fn Kernel.restart(edit self, app: AppId) {
+  @in_app(app, (edit process, edit memory) => process.restart(edit memory))
+}
+
 // Sets how many bytes of data the app has, from address 0. New bytes are zero.
 pub fn Kernel.resize_data(edit self, app: AppId, size: u32) fails Refusal {
-  @in_app(app, (edit process, edit memory) => process.resize_data(edit memory, size))
+  @as_app(app, (edit process, edit memory) => process.resize_data(edit memory, size))
 }
 
-// Reads the app's data, as the app would.
+// Reads the app's data, as the app would. Reaching outside it crashes the app.
 pub fn Kernel.load(edit self, app: AppId, address: u32, edit into: [u8]) fails Refusal {
-  @in_app(app, (edit process, edit memory) => process.load(memory, address, edit into))
+  @as_app(app, (edit process, edit memory) => process.load(edit memory, address, edit into))
 }
 
-// Writes the app's data, as the app would.
+// Writes the app's data, as the app would. Reaching outside it crashes the app.
 pub fn Kernel.store(edit self, app: AppId, address: u32, bytes: [u8]) fails Refusal {
-  @in_app(app, (edit process, edit memory) => process.store(edit memory, address, bytes))
+  @as_app(app, (edit process, edit memory) => process.store(edit memory, address, bytes))
 }
 
 // Lets the service read and write part of the app's data while it runs one of the app's jobs. This
@@ -106,20 +124,20 @@ pub fn Kernel.store(edit self, app: AppId, address: u32, bytes: [u8]) fails Refu
 pub fn Kernel.lend(edit self, app: AppId, service: ServiceId, address: u32, size: u32)
     fails Refusal {
   known = @service(service)
-  @in_app(app, (edit process, edit memory) => process.lend(edit memory, known, address, size))
+  @as_app(app, (edit process, edit memory) => process.lend(edit memory, known, address, size))
 }
 
 // Asks for a callback when one of the app's jobs on the service finishes. The handler is any number
 // that tells the app what to run, and none unsubscribes, which drops a callback that's queued.
 pub fn Kernel.subscribe(edit self, app: AppId, service: ServiceId, handler: u32?) fails Refusal {
   known = @service(service)
-  @in_app(app, (edit process, edit memory) => process.subscribe(edit memory, known, handler))
+  @as_app(app, (edit process, edit memory) => process.subscribe(edit memory, known, handler))
 }
 
 // Joins the apps that are waiting for the service.
 pub fn Kernel.request(edit self, app: AppId, service: ServiceId, command: Command) fails Refusal {
   known = @service(service)
-  @in_app(app, (edit process, edit memory) => process.request(edit memory, known, command))
+  @as_app(app, (edit process, edit memory) => process.request(edit memory, known, command))
 }
 
 // Removes the app's oldest callback from its queue, and returns it for the host to run.
@@ -139,8 +157,9 @@ pub fn Kernel.start_job(edit self, service: ServiceId) -> Job? {
     command =
       @in_app(app, (edit process, edit memory) => process.begin(edit memory, service)) else continue
 
+    life = @life(app)
     edit device = @devices[index]
-    job = Job { service, app, command, number: device.jobs_started }
+    job = Job { service, app, command, life, number: device.jobs_started }
     device = Device { ..device, job, jobs_started: job.number + 1, next_turn: turn }
     return job
   }
@@ -149,13 +168,14 @@ pub fn Kernel.start_job(edit self, service: ServiceId) -> Job? {
 }
 
 // Passes `work` the service's state for the job's app, and then the buffer that the app has lent.
-// If the job is over, it returns none without calling `work`.
+// If the job is over or the life that asked for it has ended, this returns none without calling
+// `work`.
 pub fn Kernel.enter<ram_size, app_count, service_count, R>(
   edit self,
   job: Job,
   work: fn(edit [u8], edit [u8]) -> R,
 ) -> R? {
-  if not @is_running(job) { return none }
+  if not @is_running(job) or @is_stale(job) { return none }
   service = Service { id: job.service, state_size: @devices[u32(job.service)].state_size }
   some(
     @in_app(job.app, (edit process, edit memory) => process.layout.open(edit memory, service, work))
@@ -166,6 +186,7 @@ pub fn Kernel.enter<ram_size, app_count, service_count, R>(
 pub fn Kernel.complete(edit self, job: Job, value: u32) -> Outcome {
   if not @is_running(job) { return :not_running }
   @devices[u32(job.service)].job = none
+  if @is_stale(job) { return :stale }
   @in_app(job.app, (edit process, edit memory) => {
     if process.finish(edit memory, job.service, value) { Outcome.queued } else { :not_subscribed }
   })
@@ -173,10 +194,18 @@ pub fn Kernel.complete(edit self, job: Job, value: u32) -> Outcome {
 
 fn Kernel.is_running(self, job: Job) -> Bool { @devices[u32(job.service)].job == job }
 
+fn Kernel.is_stale(self, job: Job) -> Bool { job.life != @life(job.app) }
+
 // A service's id comes from the app, so it can be anything.
 fn Kernel.service(self, id: ServiceId) -> Service {
   device = @devices.get(u32(id)) else fail Refusal.no_such_service
   Service { id, state_size: device.state_size }
+}
+
+// Does something that the app asked for, unless it has crashed.
+fn Kernel.as_app(edit self, app: AppId, call: fn(edit Process, edit [u8]) fails Refusal) {
+  if @has_crashed(app) { fail Refusal.crashed }
+  @in_app(app, call)
 }
 
 // Every change to an app goes through here, and is given that app and its memory alone.

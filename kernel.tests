@@ -71,7 +71,7 @@ test "data that's given up comes back as zeros" {
   expect kernel.bytes_at(metering, 0, 4) == [1, 2, 0, 0]
 }
 
-test "an app can't reach past its data" {
+test "an app that reaches past its data crashes" {
   var kernel = boot()
   kernel.resize_data(metering, 4)
   address: u32 = each(3, 244, 256, 0xffff_ffff)
@@ -80,6 +80,8 @@ test "an app can't reach past its data" {
   } else {
     expect kernel.bytes_at(metering, address, 2) fails :outside_data
   }
+
+  expect kernel.has_crashed(metering) and not kernel.has_crashed(display)
 }
 
 test "a record is carved on an app's first use of a service, from that app alone" {
@@ -230,4 +232,66 @@ test "a queued callback goes to the app's latest handler" {
   kernel.serve(display, screen, 10)
   kernel.subscribe(display, screen, 0)
   expect kernel.next_callback(display) == Callback { service: screen, handler: 0, value: 10 }
+}
+
+test "a crashed app loses its memory and its place in line, and is refused until it restarts" {
+  var kernel = boot()
+  kernel.resize_data(payment, 8)
+  kernel.store(payment, 0, "4242")
+  kernel.serve(payment, screen, 10)
+  kernel.request(payment, reader, ping)
+  kernel.crash(payment)
+  expect kernel.usage(payment) == boot().usage(payment)
+  expect kernel.start_job(reader) is none and kernel.next_callback(payment) is none
+  expect kernel.request(payment, reader, ping) fails :crashed
+  expect kernel.resize_data(payment, 8) fails :crashed
+
+  kernel.restart(payment)
+  kernel.resize_data(payment, 244)
+  expect kernel.life(payment) == 1 and kernel.bytes_at(payment, 0, 244) == [0; 244]
+}
+
+test "a job from before a restart doesn't answer the same request in the new life" {
+  var kernel = boot()
+  kernel.subscribe(payment, reader, 7)
+  kernel.request(payment, reader, ping)
+  earlier = try kernel.start_job(reader)
+  kernel.restart(payment)
+
+  // The new record is at the same address as the old one.
+  kernel.subscribe(payment, reader, 7)
+  kernel.request(payment, reader, ping)
+  expect kernel.start_job(reader) is none
+  expect kernel.enter(earlier, (edit _, edit _) => true) is none
+  expect kernel.complete(earlier, 111) == :stale
+  expect kernel.next_callback(payment) is none
+
+  later = try kernel.start_job(reader)
+  expect kernel.complete(earlier, 111) == :not_running
+  expect kernel.complete(later, 222) == :queued
+  expect kernel.collect_values(payment) == [222]
+}
+
+test "a restart drops queued callbacks and the service's state" {
+  var kernel = boot()
+  kernel.serve(metering, screen, 10)
+  for _ in 0..2 {
+    kernel.request(metering, meter, ping)
+    job = try kernel.start_job(meter)
+    expect kernel.enter(job, (edit state, edit _) => replace(edit state[3], 5)) == 0
+    _ = kernel.complete(job, 0)
+    kernel.restart(metering)
+  }
+
+  expect kernel.next_callback(metering) is none
+}
+
+test "restarting doesn't get an app an extra turn" {
+  var kernel = boot()
+  for app in [metering, payment] { kernel.request(app, screen, ping) }
+  job = try kernel.start_job(screen)
+  kernel.restart(metering)
+  kernel.request(metering, screen, ping)
+  _ = kernel.complete(job, 0)
+  expect kernel.start_job(screen)?.app == payment
 }

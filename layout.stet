@@ -37,6 +37,13 @@ pub fn Layout.usage(self) -> Usage {
   Usage { data: @data_end, free: @records_start - @data_end, records: @allotment - @records_start }
 }
 
+// Frees all of the app's data and records.
+pub fn Layout.clear(edit self, edit memory: [u8]) {
+  memory[@directory_start..].fill(0)
+  @data_end = 0
+  @records_start = @directory_start
+}
+
 // Whether a range of addresses is all app data.
 pub fn Layout.is_data(self, address: u32, size: Size) -> Bool { Int(address) + size <= @data_end }
 

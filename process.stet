@@ -11,6 +11,7 @@ pub table Refusal | reason: Str {
   no_such_service | "there's no such service"
   still_lent      | "a service still has a buffer there"
   busy            | "the app's last request to that service isn't over"
+  crashed         | "the app has crashed"
 }
 
 Refusal is Shown {
@@ -22,6 +23,8 @@ pub data Callback { service: ServiceId, handler: u32, value: u32 }
 
 pub type Process {
   pub readonly layout: Layout,
+  pub readonly life: Int = 0,  // How many of the app's lives have ended.
+  pub readonly has_crashed: Bool = false,
 
   // The queue of callbacks is a ring through the app's records, so it can't overflow. The newest
   // one links to the oldest.
@@ -29,6 +32,21 @@ pub type Process {
 }
 
 pub fn Process.new(layout: Layout) -> Process { Process { layout } }
+
+// Ends the app's life. Its loans, subscriptions, requests and callbacks are all in its records, so
+// they go when those do, and there's nothing to find or to free elsewhere.
+pub fn Process.crash(edit self, edit memory: [u8]) {
+  if @has_crashed { return }
+  @layout.clear(edit memory)
+  @newest_callback = none
+  @life += 1
+  @has_crashed = true
+}
+
+pub fn Process.restart(edit self, edit memory: [u8]) {
+  @crash(edit memory)
+  @has_crashed = false
+}
 
 pub fn Process.resize_data(edit self, edit memory: [u8], size: u32) {
   if size < @layout.data_end and @has_lent_beyond(memory, size) { fail Refusal.still_lent }
@@ -43,14 +61,21 @@ fn Process.has_lent_beyond(self, memory: [u8], address: u32) -> Bool {
   false
 }
 
-pub fn Process.load(self, memory: [u8], address: u32, edit into: [u8]) {
-  if not @layout.is_data(address, into.size) { fail Refusal.outside_data }
+pub fn Process.load(edit self, edit memory: [u8], address: u32, edit into: [u8]) {
+  @guard_access(edit memory, address, into.size)
   into.copy_from(memory[address..Int(address) + into.size])
 }
 
-pub fn Process.store(self, edit memory: [u8], address: u32, bytes: [u8]) {
-  if not @layout.is_data(address, bytes.size) { fail Refusal.outside_data }
+pub fn Process.store(edit self, edit memory: [u8], address: u32, bytes: [u8]) {
+  @guard_access(edit memory, address, bytes.size)
   memory[address..Int(address) + bytes.size].copy_from(bytes)
+}
+
+// Crashes an app that reaches outside its data, as a memory protection unit would.
+fn Process.guard_access(edit self, edit memory: [u8], address: u32, size: Size) {
+  if @layout.is_data(address, size) { return }
+  @crash(edit memory)
+  fail Refusal.outside_data
 }
 
 pub fn Process.lend(edit self, edit memory: [u8], service: Service, address: u32, size: u32) {
