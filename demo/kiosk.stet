@@ -1,0 +1,84 @@
+// A water kiosk's controller: its apps, its devices and their drivers.
+
+import kernel { AppId, Job, Kernel, Outcome, ServiceId }
+
+pub table App | allotment: u32 {
+  metering    | 8192
+  display     | 16384
+  payment     | 8192
+}
+
+// What each device's driver keeps for an app that uses it.
+pub table Device | state_size: u32 {
+  valve          | 8     // The milliliters poured so far
+  screen         | 1024  // The app's last message
+  reader         | 512   // A card session, of which this driver only uses a count of charges
+}
+
+pub fn App.id(self) -> AppId { AppId(u32(Int(self))) }
+pub fn Device.id(self) -> ServiceId { ServiceId(u32(Int(self))) }
+
+pub type Kiosk { pub kernel: Kernel<32768, 3, 3>, jobs: [Job?; 3] }
+
+pub fn Kiosk.new() -> Kiosk {
+  allotments = [App.metering.allotment, App.display.allotment, App.payment.allotment]
+  state_sizes = [Device.valve.state_size, Device.screen.state_size, Device.reader.state_size]
+  Kiosk { kernel: Kernel.new(allotments, state_sizes), jobs: [none; 3] }
+}
+
+pub fn Kiosk.is_busy(self, device: Device) -> Bool { @jobs[Int(device)] is not none }
+
+// Sets the device to work, and returns the app whose turn it was.
+pub fn Kiosk.start(edit self, device: Device) -> App? {
+  job = try @kernel.start_job(device.id())
+  @jobs[Int(device)] = job
+  App.all[u32(job.app)]
+}
+
+// What a driver did when its device finished. `report` is none if the app was no longer there.
+pub data Finished { app: App, report: Text?, outcome: Outcome }
+
+// Handles the device's interrupt. It returns none if the device had no job.
+pub fn Kiosk.finish(edit self, device: Device) -> Finished? {
+  job = try @jobs[Int(device)].take()
+  done = @kernel.enter(job, (edit state, edit buffer) => match device {
+    :valve => pour(edit state, job.command.argument)
+    :screen => show(edit state, buffer)
+    :reader => charge(edit state, edit buffer, job.command.argument)
+  })
+
+  // A job has to be completed even if its app has gone, or the device would stay busy.
+  outcome = @kernel.complete(job, done?.value else 0)
+  Finished { app: App.all[u32(job.app)], report: done?.report, outcome }
+}
+
+// `value` is for the app's callback.
+data Done { value: u32, report: Text }
+
+fn pour(edit state: [u8], milliliters: u32) -> Done {
+  total = state.load_le64(0) + milliliters
+  state.store_le64(0, total)
+  Done { value: milliliters, report: "poured {milliliters} ml, {total} ml in all" }
+}
+
+// The callback's value is how many bytes were shown.
+fn show(edit state: [u8], buffer: [u8]) -> Done {
+  message = buffer.first_items(state.size)
+  state[..message.size].copy_from(message)
+  Done { value: u32(message.size), report: "showed {quoted(message)}" }
+}
+
+// Writes as much of a receipt as the buffer can hold. The callback's value is its size.
+fn charge(edit state: [u8], edit buffer: [u8], cents: u32) -> Done {
+  count = state.load_le64(0) + 1
+  state.store_le64(0, count)
+  receipt = "#{count} paid {cents}"
+  size = min(receipt.size, buffer.size)
+  buffer[..size].copy_from(receipt.bytes[..size])
+  Done { value: u32(size), report: "charged {cents} cents" }
+}
+
+// Shows bytes as text, with a dot for each one that isn't printable.
+pub fn quoted(bytes: [u8]) -> Text {
+  "\"{bytes.map(byte => if byte is ' '..='~' { byte } else { '.' }).utf8_lossy()}\""
+}

@@ -1,0 +1,115 @@
+// Plays the lines of a script on a kiosk. README.md lists the commands.
+
+import kernel { Command, Refusal }
+import ./kiosk { App, Device, Kiosk, quoted }
+
+pub type BadLine = unknown_command | unknown_device(Text) | bad_number(Text)
+
+BadLine is Shown {
+  fn text(self) -> LogLine {
+    match self {
+      :unknown_command => "that isn't a command"
+      :unknown_device(word) => "there's no device called {word}"
+      :bad_number(word) => "{word} isn't a number in range"
+    }
+  }
+}
+
+// Returns what to print for a line. A refusal is part of the story, so only a bad line fails.
+pub fn play(edit kiosk: Kiosk, line: Str) -> Text {
+  if line.is_blank() or line.starts_with("#") { return line }
+  words = line.words().list()
+  if words is ["memory"] { return App.all.map(app => memory_row(kiosk, app)).join("\n") }
+  answer = if App.from_name(words[0]) is some(app) {
+    play_app(edit kiosk, app, words[1..]) catch Refusal(refusal) {
+      had_fault = refusal is :outside_data and kiosk.kernel.has_crashed(app.id())
+      "{if had_fault { "CRASHED" } else { "REFUSED" }}: {refusal}"
+    }
+  } else {
+    device = Device.from_name(words[0]) else fail BadLine.unknown_command
+    play_device(edit kiosk, device, words[1..])
+  }
+
+  "{line.pad_end(36)} {answer}"
+}
+
+fn play_app(edit kiosk: Kiosk, app: App, words: [Str]) -> Text {
+  edit kernel = kiosk.kernel
+  id = app.id()
+  records_before = kernel.usage(id).records
+  match words {
+    ["resize", size] => kernel.resize_data(id, number(size))
+    ["write", address, ..] => kernel.store(id, number(address), words[2..].join(" "))
+    ["read", address, size] => {
+      var bytes = List.filled(u16.of(number(size)) else fail BadLine.bad_number(size), u8(0))
+      kernel.load(id, number(address), edit bytes)
+      return quoted(bytes)
+    }
+    ["lend", name, address, size] => kernel.lend(id, service(name), number(address), number(size))
+    ["subscribe", name, handler] => kernel.subscribe(id, service(name), number(handler))
+    ["unsubscribe", name] => kernel.subscribe(id, service(name), none)
+    ["request", name, argument] => {
+      kernel.request(id, service(name), Command { operation: 0, argument: number(argument) })
+    }
+    ["collect"] => {
+      callback = kernel.next_callback(id) else return "no callback"
+      device = Device.all[u32(callback.service)]
+      return "handler {callback.handler} gets {callback.value} from the {device.name}"
+    }
+    ["crash"] => kernel.crash(id)
+    ["restart"] => kernel.restart(id)
+    else => fail BadLine.unknown_command
+  }
+
+  carved = kernel.usage(id).records - records_before
+  if carved > 0 { "ok, and a record of {carved} bytes is carved" } else { "ok" }
+}
+
+fn play_device(edit kiosk: Kiosk, device: Device, words: [Str]) -> Text {
+  match words {
+    ["start"] => {
+      if kiosk.is_busy(device) { return "still busy" }
+      app = kiosk.start(device) else return "nobody is waiting"
+      "serves {app.name}"
+    }
+    ["finish"] => {
+      finished = kiosk.finish(device) else return "it has no job"
+      name = finished.app.name
+      fate = match finished.outcome {
+        :queued => "a callback is queued for {name}"
+        :not_subscribed => "{name} isn't subscribed"
+        :stale => "DROPPED: it was for an earlier life of {name}"
+        :not_running => panic("the kiosk completes each job once")
+      }
+
+      if finished.report is some(report) { "{report}; {fate}" } else { fate }
+    }
+    else => fail BadLine.unknown_command
+  }
+}
+
+fn number(word: Str) -> u32 {
+  wide = word.to_u64() else fail BadLine.bad_number(word)
+  u32.of(wide) else fail BadLine.bad_number(word)
+}
+
+fn service(name: Str) -> kernel.ServiceId {
+  device = Device.from_name(name) else fail BadLine.unknown_device(name)
+  device.id()
+}
+
+const bar_width = 32
+
+// Draws data as #, free space as dots and records as K. Records are rounded up, and data down.
+fn memory_row(kiosk: Kiosk, app: App) -> Text {
+  usage = kiosk.kernel.usage(app.id())
+  data_cells = usage.data * bar_width / app.allotment
+  record_cells = (usage.records * bar_width).ceil_div(app.allotment)
+  free_cells = bar_width - data_cells - record_cells
+  bar = "#".repeat(data_cells) + ".".repeat(free_cells) + "K".repeat(record_cells)
+  parts = "{column(usage.data)} data + {column(usage.free)} free + {column(usage.records)} records"
+  state = if kiosk.kernel.has_crashed(app.id()) { ", crashed" } else { "" }
+  "  {app.name.pad_end(8)} [{bar}] {parts} = {app.allotment}{state}"
+}
+
+fn column(bytes: Int) -> Text { "{bytes}".pad_start(5) }
