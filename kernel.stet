@@ -28,7 +28,7 @@ pub type AppId = distinct u32
 pub type BootError = not_enough_ram | allotment_too_small(AppId)
 
 BootError is Shown {
-  fn text(self) -> Text {
+  fn text(self) -> LogLine {
     match self {
       :not_enough_ram => "the allotments add up to more than the RAM"
       :allotment_too_small(app) => "app {u32(app)} has no room for its directory of records"

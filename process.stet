@@ -5,17 +5,19 @@ import ./layout { Layout, Service }
 import ./record { Command, Header, Loan, Progress, Queued, ServiceId }
 
 // Why a system call was refused.
-pub table Refusal | reason: Str {
-  out_of_memory   | "the app's own memory is full"
-  outside_data    | "that isn't inside the app's data"
-  no_such_service | "there's no such service"
-  still_lent      | "a service still has a buffer there"
-  busy            | "the app's last request to that service isn't over"
-  crashed         | "the app has crashed"
-}
+pub type Refusal = out_of_memory | outside_data | no_such_service | still_lent | busy | crashed
 
 Refusal is Shown {
-  fn text(self) -> Text { @reason }
+  fn text(self) -> LogLine {
+    match self {
+      :out_of_memory => "the app's own memory is full"
+      :outside_data => "that isn't inside the app's data"
+      :no_such_service => "there's no such service"
+      :still_lent => "a service still has a buffer there"
+      :busy => "the app's last request to that service isn't over"
+      :crashed => "the app has crashed"
+    }
+  }
 }
 
 // Tells an app that its job on a service has finished, with the value that the driver gave.
