@@ -65,6 +65,13 @@ pub type Kernel<ram_size, app_count, service_count> {
   slots: [Slot; app_count],
   devices: [Device; service_count],
 }
+  // Each app's memory is the size of its allotment, and no two overlap.
+  claim every slot in @slots {
+    slot.start + slot.process.layout.allotment == slot.end <= ram_size
+  }
+  claim every i in 0..app_count {
+    every j in 0..i { @slots[j].end <= @slots[i].start }
+  }
 
 // Gives each app its allotment of the RAM, and says how much state each service keeps for an app
 // that uses it. Both are in bytes. The apps start with no data.
@@ -72,6 +79,11 @@ pub fn Kernel.new(
   allotments: [u32; app_count],
   state_sizes: [u32; service_count],
 ) -> Kernel<ram_size, app_count, service_count> fails BootError {
+  claim never allocates
+  claim if succeeds {
+    every at, slot in result.slots { slot.process.layout.allotment == allotments[at] }
+  }
+
   var end = 0
   slots: [Slot; app_count] = arrays.filled_by(app => {
     layout = Layout.new(allotments[app], service_count)
@@ -96,26 +108,36 @@ pub fn Kernel.life(self, app: AppId) -> Int { @slots[u32(app)].process.life }
 // Stops the app, and frees its data and records. Its calls are refused until it's restarted. A job
 // that a service has already started for it still has to be completed.
 pub fn Kernel.crash(edit self, app: AppId) {
+  claim @changed_only(app, old self)
+
   @in_app(app, (edit process, edit memory) => process.crash(edit memory))
 }
 
 // Starts the app again with nothing, whether or not it had crashed.
 pub fn Kernel.restart(edit self, app: AppId) {
+  claim @changed_only(app, old self)
+
   @in_app(app, (edit process, edit memory) => process.restart(edit memory))
 }
 
 // Sets how many bytes of data the app has, from address 0. New bytes are zero.
 pub fn Kernel.resize_data(edit self, app: AppId, size: u32) fails Refusal {
+  claim @changed_only(app, old self)
+
   @as_app(app, (edit process, edit memory) => process.resize_data(edit memory, size))
 }
 
 // Reads the app's data, as the app would. Reaching outside it crashes the app.
 pub fn Kernel.load(edit self, app: AppId, address: u32, edit into: [u8]) fails Refusal {
+  claim @changed_only(app, old self)
+
   @as_app(app, (edit process, edit memory) => process.load(edit memory, address, edit into))
 }
 
 // Writes the app's data, as the app would. Reaching outside it crashes the app.
 pub fn Kernel.store(edit self, app: AppId, address: u32, bytes: [u8]) fails Refusal {
+  claim @changed_only(app, old self)
+
   @as_app(app, (edit process, edit memory) => process.store(edit memory, address, bytes))
 }
 
@@ -123,6 +145,8 @@ pub fn Kernel.store(edit self, app: AppId, address: u32, bytes: [u8]) fails Refu
 // replaces any earlier loan to that service, so a size of 0 takes the buffer back.
 pub fn Kernel.lend(edit self, app: AppId, service: ServiceId, address: u32, size: u32)
     fails Refusal {
+  claim @changed_only(app, old self)
+
   known = @service(service)
   @as_app(app, (edit process, edit memory) => process.lend(edit memory, known, address, size))
 }
@@ -130,24 +154,36 @@ pub fn Kernel.lend(edit self, app: AppId, service: ServiceId, address: u32, size
 // Asks for a callback when one of the app's jobs on the service finishes. The handler is any number
 // that tells the app what to run, and none unsubscribes, which drops a callback that's queued.
 pub fn Kernel.subscribe(edit self, app: AppId, service: ServiceId, handler: u32?) fails Refusal {
+  claim @changed_only(app, old self)
+
   known = @service(service)
   @as_app(app, (edit process, edit memory) => process.subscribe(edit memory, known, handler))
 }
 
 // Joins the apps that are waiting for the service.
 pub fn Kernel.request(edit self, app: AppId, service: ServiceId, command: Command) fails Refusal {
+  claim @changed_only(app, old self)
+
   known = @service(service)
   @as_app(app, (edit process, edit memory) => process.request(edit memory, known, command))
 }
 
 // Removes the app's oldest callback from its queue, and returns it for the host to run.
 pub fn Kernel.next_callback(edit self, app: AppId) -> Callback? {
+  claim @changed_only(app, old self)
+
   @in_app(app, (edit process, edit memory) => process.next_callback(edit memory))
 }
 
 // Takes up the request of the next app in turn. It returns none if nobody is waiting, or if the
 // service's last job hasn't been completed.
 pub fn Kernel.start_job(edit self, service: ServiceId) -> Job? {
+  claim if result is some(job) {
+    @changed_only(job.app, old self)
+  } else {
+    identical(self, old self)
+  }
+
   index = u32(service)
   if @devices[index].job is not none { return none }
   var turn = @devices[index].next_turn
@@ -175,6 +211,8 @@ pub fn Kernel.enter<ram_size, app_count, service_count, R>(
   job: Job,
   work: fn(edit [u8], edit [u8]) -> R,
 ) -> R? {
+  claim @changed_only(job.app, old self)
+
   if not @is_running(job) or @is_stale(job) { return none }
   service = Service { id: job.service, state_size: @devices[u32(job.service)].state_size }
   some(
@@ -184,6 +222,8 @@ pub fn Kernel.enter<ram_size, app_count, service_count, R>(
 
 // Ends a job, so that the service can start another, and queues the app's callback with that value.
 pub fn Kernel.complete(edit self, job: Job, value: u32) -> Outcome {
+  claim @changed_only(job.app, old self)
+
   if not @is_running(job) { return :not_running }
   @devices[u32(job.service)].job = none
   if @is_stale(job) { return :stale }
@@ -216,4 +256,26 @@ fn Kernel.in_app<ram_size, app_count, service_count, R, E>(
 ) -> R fails E {
   edit slot = @slots[u32(app)]
   action(edit slot.process, edit @ram[slot.start..slot.end])
+}
+
+// The claims above are written in terms of these definitions, which are never compiled.
+
+pub spec fn Kernel.memory(self, app: Int) -> [u8] { @ram[@slots[app].start..@slots[app].end] }
+
+// Whether the app, and every byte of its memory, is as it was.
+pub spec fn Kernel.left_alone(
+  self,
+  app: Int,
+  before: Kernel<ram_size, app_count, service_count>,
+) -> Bool {
+  @slots[app] == before.slots[app] and @memory(app) == before.memory(app)
+}
+
+pub spec fn Kernel.changed_only(
+  self,
+  app: AppId,
+  before: Kernel<ram_size, app_count, service_count>,
+) -> Bool {
+  (every other in 0..app_count { other == u32(app) or @left_alone(other, before) })
+    and every at, device in @devices { device.state_size == before.devices[at].state_size }
 }

@@ -1,0 +1,54 @@
+// Laws about whole runs of the kernel. This file is only here for its proofs, and can't be imported
+// by the package's users. A proof is for one size of kernel at a time, so these use a kiosk's.
+
+import ./kernel { AppId, Command, Job, Kernel, ServiceId }
+
+pub type Board = Kernel<32768, 3, 3>
+
+pub fn boot(allotments: [u32; 3], state_sizes: [u32; 3]) -> Board {
+  claim never allocates
+
+  Board.new(allotments, state_sizes)
+}
+
+// Everything that an app can do, or that can be done to it or for it.
+pub type Step =
+  | resize_data(u32)
+  | load(u32)
+  | store(address: u32, bytes: List<u8>)
+  | lend(service: ServiceId, address: u32, size: u32)
+  | subscribe(service: ServiceId, handler: u32?)
+  | request(service: ServiceId, command: Command)
+  | next_callback
+  | crash
+  | restart
+  | start_job(ServiceId)
+  | enter(job: Job, byte: u8)
+  | complete(job: Job, value: u32)
+
+// Takes one step, and carries on if it's refused.
+pub fn take_step(edit board: Board, app: AppId, step: Step) {
+  claim never allocates
+  claim terminates
+
+  match step {
+    :resize_data(size) => board.resize_data(app, size) catch _ {}
+    :load(address) => {
+      var word = [u8(0); 4]
+      board.load(app, address, edit word) catch _ {}
+    }
+    :store(address, bytes) => board.store(app, address, bytes) catch _ {}
+    :lend(service, address, size) => board.lend(app, service, address, size) catch _ {}
+    :subscribe(service, handler) => board.subscribe(app, service, handler) catch _ {}
+    :request(service, command) => board.request(app, service, command) catch _ {}
+    :next_callback => _ = board.next_callback(app)
+    :crash => board.crash(app)
+    :restart => board.restart(app)
+    :start_job(service) => _ = board.start_job(service)
+    :enter(job, byte) => _ = board.enter(job, (edit state, edit buffer) => {
+      state.fill(byte)
+      buffer.fill(byte)
+    })
+    :complete(job, value) => _ = board.complete(job, value)
+  }
+}
