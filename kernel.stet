@@ -98,12 +98,12 @@ pub fn Kernel.new(
   Kernel { ram: [0; ram_size], slots, devices }
 }
 
-pub fn Kernel.usage(self, app: AppId) -> Usage { @slots[u32(app)].process.layout.usage() }
+pub fn Kernel.usage(self, app: AppId) -> Usage { @process(app).layout.usage() }
 
-pub fn Kernel.has_crashed(self, app: AppId) -> Bool { @slots[u32(app)].process.has_crashed }
+pub fn Kernel.has_crashed(self, app: AppId) -> Bool { @process(app).has_crashed }
 
 // Counts the app's earlier lives. A life ends with a crash or a restart.
-pub fn Kernel.life(self, app: AppId) -> Int { @slots[u32(app)].process.life }
+pub fn Kernel.life(self, app: AppId) -> Int { @process(app).life }
 
 // Stops the app, and frees its data and records. Its calls are refused until it's restarted. A job
 // that a service has already started for it still has to be completed.
@@ -184,9 +184,8 @@ pub fn Kernel.start_job(edit self, service: ServiceId) -> Job? {
     identical(self, old self)
   }
 
-  index = u32(service)
-  if @devices[index].job is not none { return none }
-  var turn = @devices[index].next_turn
+  if @device(service).job is not none { return none }
+  var turn = @device(service).next_turn
   for _ in 0..app_count {
     app = AppId(u32(turn))
     turn = if turn + 1 < app_count { turn + 1 } else { 0 }
@@ -194,7 +193,7 @@ pub fn Kernel.start_job(edit self, service: ServiceId) -> Job? {
       @in_app(app, (edit process, edit memory) => process.begin(edit memory, service)) else continue
 
     life = @life(app)
-    edit device = @devices[index]
+    edit device = @device(service)
     job = Job { service, app, command, life, number: device.jobs_started }
     device = Device { ..device, job, jobs_started: job.number + 1, next_turn: turn }
     return job
@@ -214,7 +213,7 @@ pub fn Kernel.enter<ram_size, app_count, service_count, R>(
   claim @changed_only(job.app, old self)
 
   if not @is_running(job) or @is_stale(job) { return none }
-  service = Service { id: job.service, state_size: @devices[u32(job.service)].state_size }
+  service = Service { id: job.service, state_size: @device(job.service).state_size }
   some(
     @in_app(job.app, (edit process, edit memory) => process.layout.open(edit memory, service, work))
   )
@@ -225,14 +224,14 @@ pub fn Kernel.complete(edit self, job: Job, value: u32) -> Outcome {
   claim @changed_only(job.app, old self)
 
   if not @is_running(job) { return :not_running }
-  @devices[u32(job.service)].job = none
+  @device(job.service).job = none
   if @is_stale(job) { return :stale }
   @in_app(job.app, (edit process, edit memory) => {
     if process.finish(edit memory, job.service, value) { Outcome.queued } else { :not_subscribed }
   })
 }
 
-fn Kernel.is_running(self, job: Job) -> Bool { @devices[u32(job.service)].job == job }
+fn Kernel.is_running(self, job: Job) -> Bool { @device(job.service).job == job }
 
 fn Kernel.is_stale(self, job: Job) -> Bool { job.life != @life(job.app) }
 
@@ -241,6 +240,16 @@ fn Kernel.service(self, id: ServiceId) -> Service {
   device = @devices.get(u32(id)) else fail Refusal.no_such_service
   Service { id, state_size: device.state_size }
 }
+
+fn Kernel.device(self, service: ServiceId) -> edit Device {
+  @devices.get(u32(service)) else panic("a driver named a service that the kernel doesn't have")
+}
+
+fn Kernel.process(self, app: AppId) -> read Process {
+  (@slots.get(u32(app)) else unknown_app()).process
+}
+
+fn unknown_app() -> never { panic("the host named an app that the kernel doesn't have") }
 
 // Does something that the app asked for, unless it has crashed.
 fn Kernel.as_app(edit self, app: AppId, call: fn(edit Process, edit [u8]) fails Refusal) {
@@ -254,7 +263,7 @@ fn Kernel.in_app<ram_size, app_count, service_count, R, E>(
   app: AppId,
   action: fn(edit Process, edit [u8]) -> R fails E,
 ) -> R fails E {
-  edit slot = @slots[u32(app)]
+  edit slot = @slots.get(u32(app)) else unknown_app()
   action(edit slot.process, edit @ram[slot.start..slot.end])
 }
 
