@@ -73,6 +73,24 @@ pub type Kernel<ram_size, app_count, service_count> {
     every j in 0..i { @slots[j].end <= @slots[i].start }
   }
 
+  // Each app's records are where its directory says, and each is the size that its service needs.
+  claim every slot in @slots {
+    slot.process.layout.describes(@ram[slot.start..slot.end])
+      and slot.process.layout.extents.size == service_count
+  }
+  claim every slot in @slots {
+    every at, extent in slot.process.layout.extents {
+      extent.size == 0 or extent.size == record_header_size + @devices[at].state_size
+    }
+  }
+
+  // No allotment ever moves or changes size.
+  claim every pub method {
+    every at, slot in @slots {
+      slot.start == (old @slots)[at].start and slot.end == (old @slots)[at].end
+    }
+  }
+
 // Gives each app its allotment of the RAM, and says how much state each service keeps for an app
 // that uses it. Both are in bytes. The apps start with no data.
 pub fn Kernel.new(
@@ -98,7 +116,17 @@ pub fn Kernel.new(
   Kernel { ram: [0; ram_size], slots, devices }
 }
 
-pub fn Kernel.usage(self, app: AppId) -> Usage { @process(app).layout.usage() }
+// Says how many bytes of the app's allotment are its data, are free, and hold the kernel's records.
+pub fn Kernel.usage(self, app: AppId) -> Usage {
+  claim result.data >= 0 and result.free >= 0
+  claim result.data + result.free + result.records == @memory(u32(app)).size
+  claim result.records
+    == directory_entry_size * service_count + range_list(0, service_count).sum(service => {
+      if @has_record(u32(app), service) { @record_size(service) } else { 0 }
+    })
+
+  @process(app).layout.usage()
+}
 
 pub fn Kernel.has_crashed(self, app: AppId) -> Bool { @process(app).has_crashed }
 
@@ -123,6 +151,8 @@ pub fn Kernel.restart(edit self, app: AppId) {
 // Sets how many bytes of data the app has, from address 0. New bytes are zero.
 pub fn Kernel.resize_data(edit self, app: AppId, size: u32) fails Refusal {
   claim @changed_only(app, old self)
+  claim if succeeds { @usage(app).data == size } else { identical(self, old self) }
+  claim @usage(app).records == (old self).usage(app).records
 
   @as_app(app, (edit process, edit memory) => process.resize_data(edit memory, size))
 }
@@ -271,13 +301,21 @@ fn Kernel.in_app<ram_size, app_count, service_count, R, E>(
 
 pub spec fn Kernel.memory(self, app: Int) -> [u8] { @ram[@slots[app].start..@slots[app].end] }
 
+pub spec fn Kernel.has_record(self, app: Int, service: Int) -> Bool {
+  @slots[app].process.layout.extents[service].size > 0
+}
+
+pub spec fn Kernel.record_size(self, service: Int) -> Int {
+  record_header_size + @devices[service].state_size
+}
+
 // Whether the app, and every byte of its memory, is as it was.
 pub spec fn Kernel.left_alone(
   self,
   app: Int,
   before: Kernel<ram_size, app_count, service_count>,
 ) -> Bool {
-  @slots[app] == before.slots[app] and @memory(app) == before.memory(app)
+  identical(@slots[app], before.slots[app]) and @memory(app) == before.memory(app)
 }
 
 pub spec fn Kernel.changed_only(

@@ -20,17 +20,40 @@ pub fn Service.record_size(self) -> Int { header_size + Int(@state_size) }
 // How an app's allotment is being used, in bytes.
 pub data Usage { data: Int, free: Int, records: Int }
 
+// Where a service's record is. Both numbers are 0 if there's no record.
+pub data Extent { depth: u32 = 0, size: u32 = 0 }
+
 pub type Layout {
   pub readonly allotment: u32,
   pub readonly data_end: u32,
   records_start: u32,
   directory_start: u32,
+  pub readonly extents: ProofOnly<List<Extent>>,  // One for each service. A build leaves this out.
 } where data_end <= records_start <= directory_start <= allotment
+  claim @allotment - @directory_start == entry_size * @extents.size
+
+  // The records fill their part of the memory, with no gap and no overlap.
+  claim @directory_start - @records_start == @extents.sum(extent => extent.size)
+  claim every extent in @extents {
+    extent == Extent {}
+      or header_size <= extent.size <= extent.depth <= @directory_start - @records_start
+  }
+  claim every i, a in @extents {
+    every j, b in @extents {
+      i == j or a.depth <= Int(b.depth) - b.size or b.depth <= Int(a.depth) - a.size
+    }
+  }
 
 // Returns the layout of an app that has nothing yet, or none if the directory doesn't fit.
 pub fn Layout.new(allotment: u32, service_count: Size) -> Layout? {
   directory_start = try u32.of(Int(allotment) - entry_size * service_count)
-  Layout { allotment, data_end: 0, records_start: directory_start, directory_start }
+  Layout {
+    allotment,
+    data_end: 0,
+    records_start: directory_start,
+    directory_start,
+    extents: proof_only(List.filled(service_count, Extent {})),
+  }
 }
 
 pub fn Layout.usage(self) -> Usage {
@@ -39,7 +62,10 @@ pub fn Layout.usage(self) -> Usage {
 
 // Frees all of the app's data and records.
 pub fn Layout.clear(edit self, edit memory: [u8]) {
+  claim if memory.size == @allotment { @describes(memory) }
+
   memory[@directory_start..].fill(0)
+  @extents = proof_only(List.filled(@extents.size, Extent {}))
   @data_end = 0
   @records_start = @directory_start
 }
@@ -49,6 +75,8 @@ pub fn Layout.is_data(self, address: u32, size: Size) -> Bool { Int(address) + s
 
 // Moves the end of the app's data, or returns false if that would run into the records.
 pub fn Layout.resize_data(edit self, edit memory: [u8], size: u32) -> Bool {
+  claim if (old self).describes(old memory) { @describes(memory) }
+
   if size > @records_start { return false }
 
   // Free space holds whatever was last there, so it's cleared as it's handed out.
@@ -71,12 +99,21 @@ pub fn Layout.find(self, memory: [u8], service: ServiceId) -> Int? {
 
 // Makes a new record for the service, or returns false if there isn't enough free space.
 pub fn Layout.carve(edit self, edit memory: [u8], service: Service) -> Bool {
+  proved require @describes(memory),
+    u32(service.id) < @extents.size,
+    @extents[u32(service.id)].size == 0
+  claim @describes(memory)
+
   start = @records_start - service.record_size()
   if start < @data_end { return false }
 
   // These bytes may once have been app data, which mustn't pass for a record's contents.
   memory[start..@records_start].fill(0)
-  memory.store_le32(@entry_address(service.id), @directory_start - u32(start))
+  depth = @directory_start - u32(start)
+  memory.store_le32(@entry_address(service.id), depth)
+  @extents = proof_only(
+    @extents.with_item_at(u32(service.id), Extent { depth, size: u32(service.record_size()) })
+  )
   @records_start = u32(start)
   true
 }
@@ -88,6 +125,8 @@ pub fn Layout.header(self, memory: [u8], service: ServiceId) -> Header {
 }
 
 pub fn Layout.set_header(self, edit memory: [u8], service: ServiceId, header: Header) {
+  claim if @describes(old memory) { @describes(memory) }
+
   address = @find(memory, service) else panic("a record is carved before it's changed")
   header.store(edit memory[address..@directory_start])
 }
@@ -108,4 +147,11 @@ pub fn Layout.open<R>(
       edit app_data[loan.start..loan.end],
     )
   })
+}
+
+// Whether this is the layout's memory, and its directory says where the records are.
+pub spec fn Layout.describes(self, memory: [u8]) -> Bool {
+  memory.size == @allotment and every at, extent in @extents {
+    memory.load_le32(@directory_start + entry_size * at) == extent.depth
+  }
 }

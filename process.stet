@@ -81,6 +81,8 @@ fn Process.guard_access(edit self, edit memory: [u8], address: u32, size: Size) 
 }
 
 pub fn Process.lend(edit self, edit memory: [u8], service: Service, address: u32, size: u32) {
+  proved require @layout.describes(memory)
+
   if not @layout.is_data(address, size) { fail Refusal.outside_data }
   header = @layout.header(memory, service.id)
   if header.progress is :waiting(_) | :running { fail Refusal.busy }
@@ -89,12 +91,16 @@ pub fn Process.lend(edit self, edit memory: [u8], service: Service, address: u32
 }
 
 pub fn Process.subscribe(edit self, edit memory: [u8], service: Service, handler: u32?) {
+  proved require @layout.describes(memory)
+
   header = @layout.header(memory, service.id)
   @save(edit memory, service, Header { ..header, handler })
   if handler is none and header.progress is :queued(_) { @unqueue(edit memory, service.id) }
 }
 
 pub fn Process.request(edit self, edit memory: [u8], service: Service, command: Command) {
+  proved require @layout.describes(memory)
+
   header = @layout.header(memory, service.id)
   if header.progress is not :idle { fail Refusal.busy }
   @save(edit memory, service, Header { ..header, progress: :waiting(command) })
@@ -103,6 +109,8 @@ pub fn Process.request(edit self, edit memory: [u8], service: Service, command: 
 // Stores a header, and first carves the record if this is the app's first use of the service. A
 // call does this after its other checks, so that a refusal costs the app nothing.
 fn Process.save(edit self, edit memory: [u8], service: Service, header: Header) {
+  proved require @layout.describes(memory)
+
   if @layout.find(memory, service.id) is none {
     if header == Header {} { return }  // Giving up what the app never had doesn't need a record.
     if not @layout.carve(edit memory, service) { fail Refusal.out_of_memory }
