@@ -42,8 +42,8 @@ pub type Job {
   pub readonly service: ServiceId,
   pub readonly app: AppId,
   pub readonly command: Command,
-  life: Int,    // Which of the app's lives made the request.
-  number: Int,  // This tells a job from an earlier one that asked for the same thing.
+  pub readonly life: Int,  // Which of the app's lives made the request.
+  number: Int,             // This tells a job from an earlier one that asked for the same thing.
 }
 
 // What became of a completion.
@@ -91,6 +91,16 @@ pub type Kernel<ram_size, app_count, service_count> {
     }
   }
 
+  // A life that has ended never comes back, and only a completion can queue a callback.
+  claim every pub method {
+    every at, slot in @slots { slot.process.life >= (old @slots)[at].process.life }
+  }
+  claim every pub method except [complete] {
+    every app in 0..@slots.size {
+      if @has_callback(app) { (old self).has_callback(app) }
+    }
+  }
+
 // Gives each app its allotment of the RAM, and says how much state each service keeps for an app
 // that uses it. Both are in bytes. The apps start with no data.
 pub fn Kernel.new(
@@ -130,7 +140,7 @@ pub fn Kernel.usage(self, app: AppId) -> Usage {
 
 pub fn Kernel.has_crashed(self, app: AppId) -> Bool { @process(app).has_crashed }
 
-// Counts the app's earlier lives. A life ends with a crash or a restart.
+// Says which life the app is in. That's 0 at first, and goes up by one with each restart.
 pub fn Kernel.life(self, app: AppId) -> Int { @process(app).life }
 
 // Stops the app, and frees its data and records. Its calls are refused until it's restarted. A job
@@ -144,6 +154,9 @@ pub fn Kernel.crash(edit self, app: AppId) {
 // Starts the app again with nothing, whether or not it had crashed.
 pub fn Kernel.restart(edit self, app: AppId) {
   claim @changed_only(app, old self)
+  claim @life(app) == (old self).life(app) + 1 and not @has_crashed(app)
+  claim @usage(app).data == 0 and not @has_callback(u32(app))
+  claim every service in 0..service_count { not @has_record(u32(app), service) }
 
   @in_app(app, (edit process, edit memory) => process.restart(edit memory))
 }
@@ -201,6 +214,7 @@ pub fn Kernel.request(edit self, app: AppId, service: ServiceId, command: Comman
 // Removes the app's oldest callback from its queue, and returns it for the host to run.
 pub fn Kernel.next_callback(edit self, app: AppId) -> Callback? {
   claim @changed_only(app, old self)
+  claim (result is not none) == (old self).has_callback(u32(app))
 
   @in_app(app, (edit process, edit memory) => process.next_callback(edit memory))
 }
@@ -212,6 +226,10 @@ pub fn Kernel.start_job(edit self, service: ServiceId) -> Job? {
     @changed_only(job.app, old self)
   } else {
     identical(self, old self)
+  }
+
+  claim if result is some(job) {
+    job.service == service and job.life == (old self).life(job.app)
   }
 
   if @device(service).job is not none { return none }
@@ -241,6 +259,7 @@ pub fn Kernel.enter<ram_size, app_count, service_count, R>(
   work: fn(edit [u8], edit [u8]) -> R,
 ) -> R? {
   claim @changed_only(job.app, old self)
+  claim if (old self).is_from_an_ended_life(job) { result is none and identical(self, old self) }
 
   if not @is_running(job) or @is_stale(job) { return none }
   service = Service { id: job.service, state_size: @device(job.service).state_size }
@@ -252,6 +271,15 @@ pub fn Kernel.enter<ram_size, app_count, service_count, R>(
 // Ends a job, so that the service can start another, and queues the app's callback with that value.
 pub fn Kernel.complete(edit self, job: Job, value: u32) -> Outcome {
   claim @changed_only(job.app, old self)
+  claim if (old self).is_from_an_ended_life(job) {
+    result is :stale | :not_running and @left_alone(u32(job.app), old self)
+  }
+
+  claim if result is :queued {
+    @has_callback(u32(job.app))
+  } else {
+    @has_callback(u32(job.app)) == (old self).has_callback(u32(job.app))
+  }
 
   if not @is_running(job) { return :not_running }
   @device(job.service).job = none
@@ -263,7 +291,7 @@ pub fn Kernel.complete(edit self, job: Job, value: u32) -> Outcome {
 
 fn Kernel.is_running(self, job: Job) -> Bool { @device(job.service).job == job }
 
-fn Kernel.is_stale(self, job: Job) -> Bool { job.life != @life(job.app) }
+fn Kernel.is_stale(self, job: Job) -> Bool { job.life != @life(job.app) or @has_crashed(job.app) }
 
 // A service's id comes from the app, so it can be anything.
 fn Kernel.service(self, id: ServiceId) -> Service {
@@ -307,6 +335,15 @@ pub spec fn Kernel.has_record(self, app: Int, service: Int) -> Bool {
 
 pub spec fn Kernel.record_size(self, service: Int) -> Int {
   record_header_size + @devices[service].state_size
+}
+
+pub spec fn Kernel.has_callback(self, app: Int) -> Bool {
+  @slots.get(app) is some(slot) and slot.process.newest_callback is not none
+}
+
+pub spec fn Kernel.is_from_an_ended_life(self, job: Job) -> Bool {
+  @slots.get(u32(job.app)) is some(slot)
+    and (job.life < slot.process.life or slot.process.has_crashed)
 }
 
 // Whether the app, and every byte of its memory, is as it was.

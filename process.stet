@@ -25,12 +25,12 @@ pub data Callback { service: ServiceId, handler: u32, value: u32 }
 
 pub type Process {
   pub readonly layout: Layout,
-  pub readonly life: Int = 0,  // How many of the app's lives have ended.
+  pub readonly life: Int = 0,  // How many times the app has been restarted.
   pub readonly has_crashed: Bool = false,
 
   // The queue of callbacks is a ring through the app's records, so it can't overflow. The newest
   // one links to the oldest.
-  newest_callback: ServiceId? = none,
+  pub readonly newest_callback: ServiceId? = none,
 }
 
 pub fn Process.new(layout: Layout) -> Process { Process { layout } }
@@ -38,16 +38,15 @@ pub fn Process.new(layout: Layout) -> Process { Process { layout } }
 // Ends the app's life. Its loans, subscriptions, requests and callbacks are all in its records, so
 // they go when those do, and there's nothing to find or to free elsewhere.
 pub fn Process.crash(edit self, edit memory: [u8]) {
-  if @has_crashed { return }
   @layout.clear(edit memory)
   @newest_callback = none
-  @life += 1
   @has_crashed = true
 }
 
 pub fn Process.restart(edit self, edit memory: [u8]) {
   @crash(edit memory)
   @has_crashed = false
+  @life += 1
 }
 
 pub fn Process.resize_data(edit self, edit memory: [u8], size: u32) {

@@ -52,3 +52,27 @@ pub fn take_step(edit board: Board, app: AppId, step: Step) {
     :complete(job, value) => _ = board.complete(job, value)
   }
 }
+
+// A step, and the app that takes it. A driver's steps name their own app or service instead.
+pub data Turn { app: AppId, step: Step }
+
+// A completion meant for an app's earlier life is never delivered after its restart. Whatever the
+// apps and drivers do next, it has no callback until a job from a later life is completed.
+pub fn hears_nothing_after_restart(edit board: Board, app: AppId, turns: [Turn]) -> Bool {
+  spec earlier_life = (old board).life(app)
+  proved require u32(app) < 3
+  proved require every turn in turns {
+    if turn.step is :complete(job, _) and job.app == app { job.life <= earlier_life }
+  }
+
+  claim result
+
+  board.restart(app)
+  for turn in turns {
+    invariant board.life(app) > earlier_life and not board.has_callback(u32(app))
+
+    take_step(edit board, turn.app, turn.step)
+  }
+
+  board.next_callback(app) is none
+}
