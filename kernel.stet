@@ -206,6 +206,8 @@ pub fn Kernel.subscribe(edit self, app: AppId, service: ServiceId, handler: u32?
 // Joins the apps that are waiting for the service.
 pub fn Kernel.request(edit self, app: AppId, service: ServiceId, command: Command) fails Refusal {
   claim @changed_only(app, old self)
+  claim if u32(app) < app_count { succeeds == (old self).can_request(u32(app), u32(service)) }
+  claim if fails { identical(self, old self) }
 
   known = @service(service)
   @as_app(app, (edit process, edit memory) => process.request(edit memory, known, command))
@@ -230,6 +232,12 @@ pub fn Kernel.start_job(edit self, service: ServiceId) -> Job? {
 
   claim if result is some(job) {
     job.service == service and job.life == (old self).life(job.app)
+  }
+
+  claim every app in 0..app_count {
+    every other in 0..service_count {
+      if (old self).can_request(app, other) { @can_request(app, other) }
+    }
   }
 
   if @device(service).job is not none { return none }
@@ -335,6 +343,19 @@ pub spec fn Kernel.has_record(self, app: Int, service: Int) -> Bool {
 
 pub spec fn Kernel.record_size(self, service: Int) -> Int {
   record_header_size + @devices[service].state_size
+}
+
+// Whether the app has no request to the service in hand, and has its record or the room for one.
+// This reads nothing of any other app's.
+pub spec fn Kernel.can_request(self, app: Int, service: Int) -> Bool {
+  layout = @slots[app].process.layout
+  service < service_count
+    and not @slots[app].process.has_crashed
+    and if @has_record(app, service) {
+      record.is_idle(layout.record(@memory(app), service))
+    } else {
+      layout.usage().free >= @record_size(service)
+    }
 }
 
 pub spec fn Kernel.has_callback(self, app: Int) -> Bool {

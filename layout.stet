@@ -155,3 +155,9 @@ pub spec fn Layout.describes(self, memory: [u8]) -> Bool {
     memory.load_le32(@directory_start + entry_size * at) == extent.depth
   }
 }
+
+// The bytes of a service's record. There are none if the app hasn't used that service.
+pub spec fn Layout.record(self, memory: [u8], service: Int) -> [u8] {
+  start = @directory_start - @extents[service].depth
+  memory[start..start + @extents[service].size]
+}

@@ -76,3 +76,34 @@ pub fn hears_nothing_after_restart(edit board: Board, app: AppId, turns: [Turn])
 
   board.next_callback(app) is none
 }
+
+// One app running out of memory never makes another's request fail. If a request would be accepted
+// now, it's accepted after the other apps have done anything at all, and been served.
+pub fn is_accepted_after_others(
+  edit board: Board,
+  app: AppId,
+  service: ServiceId,
+  command: Command,
+  turns: [Turn],
+) -> Bool {
+  proved require u32(app) < 3 and board.can_request(u32(app), u32(service))
+  proved require every turn in turns { not turn.is_about(app) }
+  claim result
+
+  for turn in turns {
+    invariant board.can_request(u32(app), u32(service))
+
+    take_step(edit board, turn.app, turn.step)
+  }
+
+  board.request(app, service, command) catch _ { return false }
+  true
+}
+
+spec fn Turn.is_about(self, app: AppId) -> Bool {
+  match @step {
+    :start_job(_) => false
+    :enter(job, _) | :complete(job, _) => job.app == app
+    else => @app == app
+  }
+}
