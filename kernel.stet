@@ -101,6 +101,12 @@ pub type Kernel<ram_size, app_count, service_count> {
     }
   }
 
+  // Only starting a job moves a service's line, so an app can't get ahead by restarting.
+  claim every device in @devices { device.next_turn < max(app_count, 1) }
+  claim every pub method except [start_job] {
+    every at, device in @devices { device.next_turn == (old @devices)[at].next_turn }
+  }
+
 // Gives each app its allotment of the RAM, and says how much state each service keeps for an app
 // that uses it. Both are in bytes. The apps start with no data.
 pub fn Kernel.new(
@@ -207,7 +213,7 @@ pub fn Kernel.subscribe(edit self, app: AppId, service: ServiceId, handler: u32?
 pub fn Kernel.request(edit self, app: AppId, service: ServiceId, command: Command) fails Refusal {
   claim @changed_only(app, old self)
   claim if u32(app) < app_count { succeeds == (old self).can_request(u32(app), u32(service)) }
-  claim if fails { identical(self, old self) }
+  claim if succeeds { @is_waiting(u32(app), u32(service)) } else { identical(self, old self) }
 
   known = @service(service)
   @as_app(app, (edit process, edit memory) => process.request(edit memory, known, command))
@@ -240,9 +246,37 @@ pub fn Kernel.start_job(edit self, service: ServiceId) -> Job? {
     }
   }
 
+  // A free service starts a job if anyone is waiting. It picks the first in line, who then goes to
+  // the back.
+  spec index = Int(u32(service))
+  claim (result is not none)
+    == ((old @devices)[index].job is none
+      and any app in 0..app_count { (old self).is_waiting(app, index) })
+  claim if result is some(job) {
+    (old self).is_waiting(u32(job.app), index)
+      and @place_in_line(u32(job.app), index) == app_count - 1
+  }
+
+  claim if result is some(job) {
+    every app in 0..app_count {
+      if app != u32(job.app) and (old self).is_waiting(app, index) {
+        @place_in_line(app, index) < (old self).place_in_line(app, index)
+      }
+    }
+  }
+
+  claim every at, device in @devices { at == index or device == (old @devices)[at] }
+
   if @device(service).job is not none { return none }
   var turn = @device(service).next_turn
-  for _ in 0..app_count {
+  for passed in 0..app_count {
+    invariant identical(self, old self)
+    invariant passed == app_count
+      or (0 <= turn < app_count and @place_in_line(turn, index) == passed)
+    invariant every other in 0..app_count {
+      if (old self).place_in_line(other, index) < passed { not (old self).is_waiting(other, index) }
+    }
+
     app = AppId(u32(turn))
     turn = if turn + 1 < app_count { turn + 1 } else { 0 }
     command =
@@ -356,6 +390,16 @@ pub spec fn Kernel.can_request(self, app: Int, service: Int) -> Bool {
     } else {
       layout.usage().free >= @record_size(service)
     }
+}
+
+pub spec fn Kernel.is_waiting(self, app: Int, service: Int) -> Bool {
+  record.is_waiting(@slots[app].process.layout.record(@memory(app), service))
+}
+
+// How many apps get their turn on the service before this one, if they're all waiting.
+pub spec fn Kernel.place_in_line(self, app: Int, service: Int) -> Int {
+  first = @devices[service].next_turn
+  if app >= first { app - first } else { app + app_count - first }
 }
 
 pub spec fn Kernel.has_callback(self, app: Int) -> Bool {

@@ -2,7 +2,7 @@
 // app's memory, so no answer can depend on what another app has done.
 
 import ./layout { Layout, Service }
-import ./record { Command, Header, Loan, Progress, Queued, ServiceId }
+import ./record { Command, Header, Loan, Progress, Queued, ServiceId, is_waiting }
 
 // Why a system call was refused.
 pub type Refusal = out_of_memory | outside_data | no_such_service | still_lent | busy | crashed
@@ -120,6 +120,12 @@ fn Process.save(edit self, edit memory: [u8], service: Service, header: Header) 
 
 // Marks the app's waiting request as running, and returns it.
 pub fn Process.begin(self, edit memory: [u8], service: ServiceId) -> Command? {
+  claim if @layout.describes(old memory) {
+    (result is not none) == is_waiting(@layout.record(old memory, u32(service)))
+  }
+
+  claim if result is none { memory == old memory }
+
   :waiting(command) = @layout.header(memory, service).progress else return none
   @set_progress(edit memory, service, :running)
   command

@@ -72,3 +72,5 @@ pub fn Header.store(self, edit record: [u8]) {
 }
 
 pub spec fn is_idle(record: [u8]) -> Bool { record.get(progress_at) == 0 }
+
+pub spec fn is_waiting(record: [u8]) -> Bool { record.get(progress_at) == 1 }
