@@ -179,6 +179,12 @@ pub fn Kernel.resize_data(edit self, app: AppId, size: u32) fails Refusal {
 // Reads the app's data, as the app would. Reaching outside it crashes the app.
 pub fn Kernel.load(edit self, app: AppId, address: u32, edit into: [u8]) fails Refusal {
   claim @changed_only(app, old self)
+  claim succeeds == (old self).may_access(u32(app), address, into.size)
+  claim if succeeds {
+    into == @memory(u32(app))[address..address + into.size]
+  } else {
+    @has_crashed(app) and into == old into
+  }
 
   @as_app(app, (edit process, edit memory) => process.load(edit memory, address, edit into))
 }
@@ -186,6 +192,13 @@ pub fn Kernel.load(edit self, app: AppId, address: u32, edit into: [u8]) fails R
 // Writes the app's data, as the app would. Reaching outside it crashes the app.
 pub fn Kernel.store(edit self, app: AppId, address: u32, bytes: [u8]) fails Refusal {
   claim @changed_only(app, old self)
+  claim succeeds == (old self).may_access(u32(app), address, bytes.size)
+  claim if succeeds {
+    before = (old self).memory(u32(app))
+    @memory(u32(app)) == before[..address] + bytes + before[address + bytes.size..]
+  } else {
+    @has_crashed(app)
+  }
 
   @as_app(app, (edit process, edit memory) => process.store(edit memory, address, bytes))
 }
@@ -370,6 +383,12 @@ fn Kernel.in_app<ram_size, app_count, service_count, R, E>(
 // The claims above are written in terms of these definitions, which are never compiled.
 
 pub spec fn Kernel.memory(self, app: Int) -> [u8] { @ram[@slots[app].start..@slots[app].end] }
+
+pub spec fn Kernel.may_access(self, app: Int, address: Int, size: Int) -> Bool {
+  @slots.get(app) is some(slot)
+    and not slot.process.has_crashed
+    and address + size <= slot.process.layout.usage().data
+}
 
 pub spec fn Kernel.has_record(self, app: Int, service: Int) -> Bool {
   @slots[app].process.layout.extents[service].size > 0
