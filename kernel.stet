@@ -3,8 +3,7 @@
 
 pub module
 
-import arrays
-import ./layout { Layout, Service }
+import ./layout { Extent, Layout, Service }
 import ./process { Process }
 import ./record
 
@@ -118,17 +117,30 @@ pub fn Kernel.new(
     every at, slot in result.slots { slot.process.layout.allotment == allotments[at] }
   }
 
-  var end = 0
-  slots: [Slot; app_count] = arrays.filled_by(app => {
-    layout = Layout.new(allotments[app], service_count)
-      else fail BootError.allotment_too_small(AppId(u32(app)))
-    start = end
-    end += layout.allotment
-    if end > ram_size { fail BootError.not_enough_ram }
-    Slot { start, end, process: Process.new(layout) }
-  })
+  no_memory = Layout.new(0, 0) else panic("an empty directory always fits")
+  var slots = [Slot { start: 0, end: 0, process: Process.new(no_memory) }; app_count], end = 0
+  for app, allotment in allotments {
+    invariant 0 <= end <= ram_size
+    invariant every at in 0..app {
+      slot = slots[at]
+      slot.process.layout.allotment == allotments[at]
+        and slot.start + allotments[at] == slot.end <= end
+        and slot.process.layout.extents == List.filled(service_count, Extent {})
+    }
 
-  devices = arrays.map(state_sizes, state_size => Device { state_size })
+    invariant every i in 0..app {
+      every j in 0..i { slots[j].end <= slots[i].start }
+    }
+
+    layout =
+      Layout.new(allotment, service_count) else fail BootError.allotment_too_small(AppId(u32(app)))
+    if allotment > ram_size - end { fail BootError.not_enough_ram }
+    slots[app] = Slot { start: end, end: end + allotment, process: Process.new(layout) }
+    end += allotment
+  }
+
+  var devices = [Device { state_size: 0 }; service_count]
+  for service, state_size in state_sizes { devices[service].state_size = state_size }
   Kernel { ram: [0; ram_size], slots, devices }
 }
 

@@ -295,3 +295,25 @@ test "restarting doesn't get an app an extra turn" {
   _ = kernel.complete(job, 0)
   expect kernel.start_job(screen)?.app == payment
 }
+
+test "a service whose state could never fit is refused, and leaves the others usable" {
+  var kernel = Board.new([256, 512, 256], [0xffff_ffff, 0, 0])
+  expect kernel.request(display, meter, ping) fails :out_of_memory
+  kernel.serve(display, screen, 1)
+}
+
+test "a kernel can have no apps, or no services" {
+  var without_apps = Kernel<0, 0, 1>.new([], [8])
+  expect without_apps.start_job(meter) is none
+
+  var without_services = Kernel<8, 1, 0>.new([8], [])
+  without_services.resize_data(metering, 8)
+  expect without_services.request(metering, meter, ping) fails :no_such_service
+}
+
+test "an app can have a callback queued from each of a thousand services" {
+  var kernel = Kernel<28_000, 1, 1000>.new([28_000], [0; 1000])
+  values = List.filled_by(1000, at => u32(at * 7 % 1000))
+  for value in values { kernel.serve(metering, ServiceId(value), value) }
+  expect kernel.usage(metering).free == 0 and kernel.collect_values(metering) == values
+}
