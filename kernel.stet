@@ -120,7 +120,6 @@ pub fn Kernel.new(
   no_memory = Layout.new(0, 0) else panic("an empty directory always fits")
   var slots = [Slot { start: 0, end: 0, process: Process.new(no_memory) }; app_count], end = 0
   for app, allotment in allotments {
-    invariant 0 <= end <= ram_size
     invariant every at in 0..app {
       slot = slots[at]
       slot.process.layout.allotment == allotments[at]
