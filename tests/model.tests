@@ -1,147 +1,174 @@
-import kernel { Kernel }
-import random
+// A plain kernel that keeps everything in lists and maps on the heap, and only counts the bytes
+// that the real one would use. It shares the real one's types, and none of its code.
 
-// The second app can't hold all of the records at once, and the third has room for little else.
-const allotments: [u32; 3] = [200, 100, 48]
-const state_sizes: [u32; 4] = [0, 3, 8, 20]
+import kernel { AppId, Callback, Command, Outcome, Refusal, ServiceId, Usage }
 
-type AppNumber = u32 where it < 3
-type DeviceNumber = u32 where it < 4
-
-// Whatever an app supplies can be any number. `age` picks an earlier job, which may be over.
-type Step =
-  | resize(app: AppNumber, size: u32)
-  | store(app: AppNumber, address: u32, bytes: List<u8>)
-  | lend(app: AppNumber, service: u32, address: u32, size: u32)
-  | subscribe(app: AppNumber, service: u32, handler: u32?)
-  | request(app: AppNumber, service: u32, command: Command)
-  | collect(app: AppNumber)
-  | crash(app: AppNumber)
-  | restart(app: AppNumber)
-  | start(service: DeviceNumber)
-  | scribble(age: u8, byte: u8)
-  | complete(age: u8, value: u32)
-
-// A real kernel and a model that have taken the same steps, and what they've answered.
-type Pair {
-  real: Kernel<348, 3, 4>,
-  model: Model,
-  jobs: List<(kernel.Job, Job)> = [],
-  refusals: Set<Refusal> = Set(),
-  outcomes: Set<Outcome> = Set(),
+data Record {
+  state: List<u8>,
+  handler: u32? = none,
+  loan_start: Int = 0,
+  loan_size: Int = 0,
+  waiting: Command? = none,
+  running_ticket: Int? = none,
 }
 
-fn Pair.new() -> Pair {
-  Pair { real: Kernel.new(allotments, state_sizes), model: Model.new(allotments, state_sizes) }
+data App {
+  allotment: Int,
+  has_crashed: Bool = false,
+  bytes: List<u8> = [],
+  records: Map<ServiceId, Record> = Map(),
+  callbacks: List<(ServiceId, u32)> = [],
 }
 
-fn refusal_of(call: fn() fails Refusal) -> Refusal? {
-  call() catch refusal { return refusal }
-  none
-}
+// `line` has every app, in the order of their turns.
+data Service { state_size: Size, line: List<AppId>, running_ticket: Int? = none }
 
-fn Pair.agree(edit self, real: Refusal?, model: Refusal?) {
-  expect real == model
-  if real is some(refusal) { @refusals.add(refusal) }
-}
+pub data Job { ticket: Int, service: ServiceId, app: AppId, command: Command }
 
-fn Pair.step(edit self, step: Step) {
-  match step {
-    :resize(app, size) => @agree(
-      refusal_of(() => @real.resize_data(AppId(app), size)),
-      refusal_of(() => @model.resize_data(AppId(app), size)),
-    )
-    :store(app, address, bytes) => @agree(
-      refusal_of(() => @real.store(AppId(app), address, bytes)),
-      refusal_of(() => @model.store(AppId(app), address, bytes)),
-    )
-    :lend(app, service, address, size) => @agree(
-      refusal_of(() => @real.lend(AppId(app), ServiceId(service), address, size)),
-      refusal_of(() => @model.lend(AppId(app), ServiceId(service), address, size)),
-    )
-    :subscribe(app, service, handler) => @agree(
-      refusal_of(() => @real.subscribe(AppId(app), ServiceId(service), handler)),
-      refusal_of(() => @model.subscribe(AppId(app), ServiceId(service), handler)),
-    )
-    :request(app, service, command) => @agree(
-      refusal_of(() => @real.request(AppId(app), ServiceId(service), command)),
-      refusal_of(() => @model.request(AppId(app), ServiceId(service), command)),
-    )
-    :collect(app) => expect @real.next_callback(AppId(app)) == @model.next_callback(AppId(app))
-    :crash(app) => {
-      @real.crash(AppId(app))
-      @model.crash(AppId(app))
-    }
-    :restart(app) => {
-      @real.restart(AppId(app))
-      @model.restart(AppId(app))
-    }
-    :start(service) => {
-      real = @real.start_job(ServiceId(service))
-      model = @model.start_job(ServiceId(service))
-      expect real.map(it => (it.service, it.app, it.command))
-        == model.map(it => (it.service, it.app, it.command))
-      if (real, model) is (some(real_job), some(model_job)) { @jobs.push((real_job, model_job)) }
-    }
-    :scribble(age, byte) => if @jobs.get(@jobs.size - 1 - age) is some((real, model)) {
-      seen = @real.enter(real, (edit state, edit buffer) => {
-        before = (state.list(), buffer.list())
-        state.fill(byte)
-        buffer.fill(byte)
-        before
-      })
+pub type Model { apps: Map<AppId, App>, services: Map<ServiceId, Service>, tickets: Int }
 
-      expect seen == @model.scribble(model, byte)
-    }
-    :complete(age, value) => if @jobs.get(@jobs.size - 1 - age) is some((real, model)) {
-      outcome = @real.complete(real, value)
-      expect outcome == @model.complete(model, value)
-      @outcomes.add(outcome)
-    }
+pub fn Model.new(allotments: [u32], state_sizes: [u32]) -> Model {
+  var model = Model { apps: Map(), services: Map(), tickets: 0 }
+  for at, allotment in allotments { model.apps[AppId(u32(at))] = App { allotment } }
+  for at, state_size in state_sizes {
+    model.services[ServiceId(u32(at))] = Service { state_size, line: model.apps.keys() }
   }
 
-  for app in 0..3 { @compare(AppId(u32(app))) }
+  model
 }
 
-fn Pair.compare(edit self, app: AppId) {
-  expect @real.usage(app) == @model.usage(app)
-  expect @real.has_crashed(app) == @model.has_crashed(app)
-  if @real.has_crashed(app) { return }
-  var bytes = List.filled(@real.usage(app).data, u8(0))
-  @real.load(app, 0, edit bytes)
-  expect bytes == @model.bytes(app)
+pub fn Model.usage(self, app: AppId) -> Usage {
+  records = 4 * @services.size + @apps[app].records.values().sum(record => 24 + record.state.size)
+  size = @apps[app].bytes.size
+  Usage { data: size, free: @apps[app].allotment - size - records, records }
 }
 
-test "the kernel agrees with the model, whatever numbers the apps pass" (steps: List<Step>) {
-  var pair = Pair.new()
-  for step in steps { pair.step(step) }
+pub fn Model.has_crashed(self, app: AppId) -> Bool { @apps[app].has_crashed }
+
+pub fn Model.bytes(self, app: AppId) -> [u8] { @apps[app].bytes }
+
+pub fn Model.restart(edit self, app: AppId) { @apps[app] = App { allotment: @apps[app].allotment } }
+
+pub fn Model.crash(edit self, app: AppId) {
+  @restart(app)
+  @apps[app].has_crashed = true
 }
 
-// Generated steps are mostly refused. These are mostly sensible, so that the queues fill up.
-fn likely_step(edit rng: random.Rng, pair: Pair) -> Step {
-  app = u32(rng.below(3))
-  service = u32(rng.below(21) / 5)
-  number = u32(rng.below(1 << 32))
-  address = u32(rng.below(pair.model.bytes(AppId(app)).size + 1))
-  running = pair.jobs.reversed().find_where(((_, job)) => u32(job.service) == service) else 0
-  age = u8.of(running + rng.below(8) / 7) else 0
-  match rng.below(200) {
-    0..=9 => :resize(app, u32(rng.below(allotments[app]) >> rng.below(3)))
-    10..=13 => :store(app, address, List.filled(rng.below(3), u8.wrap(number)))
-    14..=29 => :lend(app, service, address, u32(rng.below(6)))
-    30..=54 => :subscribe(app, service, if rng.below(6) == 0 { none } else { number })
-    55..=94 => :request(app, service, Command { operation: number, argument: ~number })
-    95..=104 => :collect(app)
-    105 => :crash(app)
-    106..=108 => :restart(app)
-    109..=144 => :start(u32(rng.below(4)))
-    145..=164 => :scribble(age, u8.wrap(number))
-    else => :complete(age, number)
+pub fn Model.resize_data(edit self, app: AppId, size: u32) {
+  if @has_crashed(app) { fail Refusal.crashed }
+  if @apps[app].records.any((_, it) => it.loan_size > 0 and it.loan_start + it.loan_size > size) {
+    fail Refusal.still_lent
   }
+
+  if size - @bytes(app).size > @usage(app).free { fail Refusal.out_of_memory }
+  @apps[app].bytes.truncate(size)
+  @apps[app].bytes.grow_to(size, 0)
 }
 
-test "they agree over long, busy runs, which meet every refusal and outcome" {
-  var pair = Pair.new(), rng = random.new(each(0..10))
-  for _ in 0..5000 { pair.step(likely_step(edit rng, pair)) }
-  expect pair.refusals == Set.of(Refusal.all) and pair.outcomes == Set.of(Outcome.all)
+pub fn Model.store(edit self, app: AppId, address: Int, bytes: [u8]) {
+  if @has_crashed(app) { fail Refusal.crashed }
+  if address + bytes.size > @bytes(app).size {
+    @crash(app)
+    fail Refusal.outside_data
+  }
+
+  for at, byte in bytes { @apps[app].bytes[address + at] = byte }
+}
+
+fn Model.admit(self, app: AppId, service: ServiceId) {
+  if not @services.has(service) { fail Refusal.no_such_service }
+  if @has_crashed(app) { fail Refusal.crashed }
+}
+
+fn Model.is_in_progress(self, app: AppId, service: ServiceId) -> Bool {
+  record = @apps[app].records.get(service) else return false
+  record.waiting is not none or record.running_ticket is not none
+}
+
+fn Model.use(edit self, app: AppId, service: ServiceId) {
+  if @apps[app].records.has(service) { return }
+  state_size = @services[service].state_size
+  if 24 + state_size > @usage(app).free { fail Refusal.out_of_memory }
+  @apps[app].records[service] = Record { state: List.filled(state_size, u8(0)) }
+}
+
+pub fn Model.lend(edit self, app: AppId, service: ServiceId, address: Int, size: Int) {
+  @admit(app, service)
+  if address + size > @bytes(app).size { fail Refusal.outside_data }
+  if @is_in_progress(app, service) { fail Refusal.busy }
+  if size > 0 { @use(app, service) }
+  edit record = @apps[app].records.get(service) else return
+  record.loan_start = address
+  record.loan_size = size
+}
+
+pub fn Model.subscribe(edit self, app: AppId, service: ServiceId, handler: u32?) {
+  @admit(app, service)
+  if handler is none {
+    @apps[app].callbacks.retain(callback => callback.0 != service)
+  } else {
+    @use(app, service)
+  }
+
+  if edit @apps[app].records.get(service) is some(record) { record.handler = handler }
+}
+
+pub fn Model.request(edit self, app: AppId, service: ServiceId, command: Command) {
+  @admit(app, service)
+  if @is_in_progress(app, service) or @apps[app].callbacks.any(callback => callback.0 == service) {
+    fail Refusal.busy
+  }
+
+  @use(app, service)
+  @apps[app].records[service].waiting = command
+}
+
+pub fn Model.next_callback(edit self, app: AppId) -> Callback? {
+  if @apps[app].callbacks.is_empty() { return none }
+  (service, value) = @apps[app].callbacks.remove(0)
+  Callback { service, handler: try @apps[app].records[service].handler, value }
+}
+
+pub fn Model.start_job(edit self, service: ServiceId) -> Job? {
+  if @services[service].running_ticket is not none { return none }
+  line = @services[service].line
+  place = try line.find_where(app => @apps[app].records.get(service)?.waiting is not none)
+  app = line[place]
+  @services[service].line.rotate_left(place + 1)
+  @tickets += 1
+  @services[service].running_ticket = @tickets
+  edit record = @apps[app].records[service]
+  record.running_ticket = @tickets
+  Job { ticket: @tickets, service, app, command: try record.waiting.take() }
+}
+
+// The model doesn't count lives. A job is wanted for as long as its app's record remembers it.
+fn Model.is_wanted(self, job: Job) -> Bool {
+  @apps[job.app].records.get(job.service)?.running_ticket == job.ticket
+}
+
+// Fills the job's state and buffer with a byte, and returns what they held.
+pub fn Model.scribble(edit self, job: Job, byte: u8) -> (List<u8>, List<u8>)? {
+  if not @is_wanted(job) { return none }
+  edit app = @apps[job.app]
+  edit record = app.records[job.service]
+  var buffer = List<u8>()
+  for at in 0..record.loan_size {
+    buffer.push(replace(edit app.bytes[record.loan_start + at], byte))
+  }
+
+  state = record.state
+  record.state.fill(byte)
+  (state, buffer)
+}
+
+pub fn Model.complete(edit self, job: Job, value: u32) -> Outcome {
+  if @services[job.service].running_ticket != job.ticket { return :not_running }
+  @services[job.service].running_ticket = none
+  if not @is_wanted(job) { return :stale }
+  edit app = @apps[job.app]
+  app.records[job.service].running_ticket = none
+  if app.records[job.service].handler is none { return :not_subscribed }
+  app.callbacks.push((job.service, value))
+  :queued
 }

@@ -1,0 +1,148 @@
+import kernel { AppId, Command, Kernel, Outcome, Refusal, ServiceId }
+import random
+import ./model { Job, Model }
+
+// The second app can't hold all of the records at once, and the third has room for little else.
+const allotments: [u32; 3] = [200, 100, 48]
+const state_sizes: [u32; 4] = [0, 3, 8, 20]
+
+type AppNumber = u32 where it < 3
+type DeviceNumber = u32 where it < 4
+
+// Whatever an app supplies can be any number. `age` picks an earlier job, which may be over.
+type Step =
+  | resize(app: AppNumber, size: u32)
+  | store(app: AppNumber, address: u32, bytes: List<u8>)
+  | lend(app: AppNumber, service: u32, address: u32, size: u32)
+  | subscribe(app: AppNumber, service: u32, handler: u32?)
+  | request(app: AppNumber, service: u32, command: Command)
+  | collect(app: AppNumber)
+  | crash(app: AppNumber)
+  | restart(app: AppNumber)
+  | start(service: DeviceNumber)
+  | scribble(age: u8, byte: u8)
+  | complete(age: u8, value: u32)
+
+// A real kernel and a model that have taken the same steps, and what they've answered.
+type Pair {
+  real: Kernel<348, 3, 4>,
+  model: Model,
+  jobs: List<(kernel.Job, Job)> = [],
+  refusals: Set<Refusal> = Set(),
+  outcomes: Set<Outcome> = Set(),
+}
+
+fn Pair.new() -> Pair {
+  Pair { real: Kernel.new(allotments, state_sizes), model: Model.new(allotments, state_sizes) }
+}
+
+fn refusal_of(call: fn() fails Refusal) -> Refusal? {
+  call() catch refusal { return refusal }
+  none
+}
+
+fn Pair.agree(edit self, real: Refusal?, model: Refusal?) {
+  expect real == model
+  if real is some(refusal) { @refusals.add(refusal) }
+}
+
+fn Pair.step(edit self, step: Step) {
+  match step {
+    :resize(app, size) => @agree(
+      refusal_of(() => @real.resize_data(AppId(app), size)),
+      refusal_of(() => @model.resize_data(AppId(app), size)),
+    )
+    :store(app, address, bytes) => @agree(
+      refusal_of(() => @real.store(AppId(app), address, bytes)),
+      refusal_of(() => @model.store(AppId(app), address, bytes)),
+    )
+    :lend(app, service, address, size) => @agree(
+      refusal_of(() => @real.lend(AppId(app), ServiceId(service), address, size)),
+      refusal_of(() => @model.lend(AppId(app), ServiceId(service), address, size)),
+    )
+    :subscribe(app, service, handler) => @agree(
+      refusal_of(() => @real.subscribe(AppId(app), ServiceId(service), handler)),
+      refusal_of(() => @model.subscribe(AppId(app), ServiceId(service), handler)),
+    )
+    :request(app, service, command) => @agree(
+      refusal_of(() => @real.request(AppId(app), ServiceId(service), command)),
+      refusal_of(() => @model.request(AppId(app), ServiceId(service), command)),
+    )
+    :collect(app) => expect @real.next_callback(AppId(app)) == @model.next_callback(AppId(app))
+    :crash(app) => {
+      @real.crash(AppId(app))
+      @model.crash(AppId(app))
+    }
+    :restart(app) => {
+      @real.restart(AppId(app))
+      @model.restart(AppId(app))
+    }
+    :start(service) => {
+      real = @real.start_job(ServiceId(service))
+      model = @model.start_job(ServiceId(service))
+      expect real.map(it => (it.service, it.app, it.command))
+        == model.map(it => (it.service, it.app, it.command))
+      if (real, model) is (some(real_job), some(model_job)) { @jobs.push((real_job, model_job)) }
+    }
+    :scribble(age, byte) => if @jobs.get(@jobs.size - 1 - age) is some((real, model)) {
+      seen = @real.enter(real, (edit state, edit buffer) => {
+        before = (state.list(), buffer.list())
+        state.fill(byte)
+        buffer.fill(byte)
+        before
+      })
+
+      expect seen == @model.scribble(model, byte)
+    }
+    :complete(age, value) => if @jobs.get(@jobs.size - 1 - age) is some((real, model)) {
+      outcome = @real.complete(real, value)
+      expect outcome == @model.complete(model, value)
+      @outcomes.add(outcome)
+    }
+  }
+
+  for app in 0..3 { @compare(AppId(u32(app))) }
+}
+
+fn Pair.compare(edit self, app: AppId) {
+  expect @real.usage(app) == @model.usage(app)
+  expect @real.has_crashed(app) == @model.has_crashed(app)
+  if @real.has_crashed(app) { return }
+  var bytes = List.filled(@real.usage(app).data, u8(0))
+  @real.load(app, 0, edit bytes)
+  expect bytes == @model.bytes(app)
+}
+
+test "the kernel agrees with the model, whatever numbers the apps pass" (steps: List<Step>) {
+  var pair = Pair.new()
+  for step in steps { pair.step(step) }
+}
+
+// Generated steps are mostly refused. These are mostly sensible, so that the queues fill up.
+fn likely_step(edit rng: random.Rng, pair: Pair) -> Step {
+  app = u32(rng.below(3))
+  service = u32(rng.below(21) / 5)
+  number = u32(rng.below(1 << 32))
+  address = u32(rng.below(pair.model.bytes(AppId(app)).size + 1))
+  running = pair.jobs.reversed().find_where(((_, job)) => u32(job.service) == service) else 0
+  age = u8.of(running + rng.below(8) / 7) else 0
+  match rng.below(200) {
+    0..=9 => :resize(app, u32(rng.below(allotments[app]) >> rng.below(3)))
+    10..=13 => :store(app, address, List.filled(rng.below(3), u8.wrap(number)))
+    14..=29 => :lend(app, service, address, u32(rng.below(6)))
+    30..=54 => :subscribe(app, service, if rng.below(6) == 0 { none } else { number })
+    55..=94 => :request(app, service, Command { operation: number, argument: ~number })
+    95..=104 => :collect(app)
+    105 => :crash(app)
+    106..=108 => :restart(app)
+    109..=144 => :start(u32(rng.below(4)))
+    145..=164 => :scribble(age, u8.wrap(number))
+    else => :complete(age, number)
+  }
+}
+
+test "they agree over long, busy runs, which meet every refusal and outcome" {
+  var pair = Pair.new(), rng = random.new(each(0..10))
+  for _ in 0..5000 { pair.step(likely_step(edit rng, pair)) }
+  expect pair.refusals == Set.of(Refusal.all) and pair.outcomes == Set.of(Outcome.all)
+}
