@@ -145,6 +145,8 @@ pub fn Kernel.new(
 
 // Says how many bytes of the app's allotment are its data, are free, and hold the kernel's records.
 pub fn Kernel.usage(self, app: AppId) -> Usage {
+  claim never allocates
+  claim terminates
   claim result.data >= 0 and result.free >= 0
   claim result.data + result.free + result.records == @memory(u32(app)).size
   claim result.records

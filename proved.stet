@@ -7,6 +7,7 @@ pub type Board = Kernel<32768, 3, 3>
 
 pub fn boot(allotments: [u32; 3], state_sizes: [u32; 3]) -> Board {
   claim never allocates
+  claim terminates
 
   Board.new(allotments, state_sizes)
 }
