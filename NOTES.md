@@ -16,3 +16,22 @@
 5. A waiting app is served before any other app is served twice.
 6. A subscribed app gets each of its callbacks once, in the order that the jobs finished.
 7. The kernel never uses a heap, and nothing that an app asks for can bring it down.
+
+## Other rules
+- The apps, their allotments and the services are fixed when the kernel is made. That fails if the
+  allotments don't fit the RAM, or if one is too small for its directory.
+- An app starts each life with no data. New data and new service state are all zeros.
+- A record stays until its app crashes or restarts. Unsubscribing or taking a buffer back doesn't
+  free one, and never carves one.
+- A refused call changes nothing, except that a `load` or `store` outside the app's data crashes it.
+  A `lend` outside its data is only refused.
+- An app has one request and one loan at a time on each service. It's `busy` until the job is
+  complete and any callback has been collected, and can't change the loan while the request is
+  waiting or running. A request can't be canceled.
+- An app can't shrink its data past a buffer that it has lent. It can still read and write that
+  buffer, and can lend the same bytes to several services.
+- A job gets a callback if its app is subscribed when it's completed. The callback goes to the
+  handler that the app has when it collects it, and unsubscribing drops it.
+- A service runs one job at a time, and takes the apps in the order of their ids, going round.
+- Completing a job a second time does nothing.
+- A crashed app stays down until the host restarts it.
