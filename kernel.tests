@@ -317,3 +317,45 @@ test "an app can have a callback queued from each of a thousand services" {
   for value in values { kernel.serve(metering, ServiceId(value), value) }
   expect kernel.usage(metering).free == 0 and kernel.collect_values(metering) == values
 }
+
+test "apps that are full don't keep another from lending, subscribing or growing" {
+  var kernel = Kernel<32768, 3, 3>.new([8192, 16384, 8192], state_sizes)
+  for app in [metering, display] { kernel.resize_data(app, u32(kernel.usage(app).free)) }
+  expect kernel.subscribe(display, reader, 7) fails :out_of_memory
+  kernel.resize_data(payment, 2000)
+  kernel.lend(payment, meter, 1000, 1000)
+  kernel.subscribe(payment, reader, 7)
+  kernel.request(payment, screen, ping)
+  kernel.resize_data(payment, u32(2000 + kernel.usage(payment).free))
+  expect kernel.usage(payment).free == 0
+}
+
+test "a driver gets the buffer that was lent, however far into the data it is" {
+  var kernel = Kernel<200_000, 2, 1>.new([1000, 199_000], [0])
+  address: u32 = each(255, 256, 65_535, 65_536, 149_996)
+  kernel.resize_data(display, 150_000)
+  kernel.store(display, address, "lent")
+  kernel.lend(display, meter, address, 4)
+  kernel.request(display, meter, ping)
+  job = try kernel.start_job(meter)
+  seen = try kernel.enter(job, (edit _, edit buffer) => {
+    before = buffer.list()
+    buffer.fill('!')
+    before
+  })
+
+  expect seen == "lent"
+  expect kernel.bytes_at(display, address, 4) == "!!!!"
+  expect kernel.bytes_at(display, 0, 150_000).count(byte => byte != 0) == 4
+}
+
+test "a large record's state is all zeros, whatever the app left there" {
+  state_size: u32 = each(41, 1024, 70_000)
+  var kernel = Kernel<80_000, 1, 1>.new([80_000], [state_size])
+  kernel.resize_data(metering, 79_996)
+  kernel.store(metering, 0, List.filled(79_996, u8(0xff)))
+  if each(true, false) { kernel.restart(metering) } else { kernel.resize_data(metering, 0) }
+  kernel.request(metering, meter, ping)
+  job = try kernel.start_job(meter)
+  expect kernel.enter(job, (edit state, edit _) => state.count(byte => byte == 0)) == state_size
+}

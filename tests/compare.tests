@@ -2,10 +2,6 @@ import kernel { AppId, Command, Kernel, Outcome, Refusal, ServiceId }
 import random
 import ./model { Job, Model }
 
-// The second app can't hold all of the records at once, and the third has room for little else.
-const allotments: [u32; 3] = [200, 100, 48]
-const state_sizes: [u32; 4] = [0, 3, 8, 20]
-
 type AppNumber = u32 where it < 3
 type DeviceNumber = u32 where it < 4
 
@@ -24,17 +20,23 @@ type Step =
   | complete(age: u8, value: u32)
 
 // A real kernel and a model that have taken the same steps, and what they've answered.
-type Pair {
-  real: Kernel<348, 3, 4>,
+type Pair<ram_size> {
+  real: Kernel<ram_size, 3, 4>,
   model: Model,
   jobs: List<(kernel.Job, Job)> = [],
   refusals: Set<Refusal> = Set(),
   outcomes: Set<Outcome> = Set(),
 }
 
-fn Pair.new() -> Pair {
+fn Pair.new(allotments: [u32; 3], state_sizes: [u32; 4]) -> Pair<ram_size> {
   Pair { real: Kernel.new(allotments, state_sizes), model: Model.new(allotments, state_sizes) }
 }
+
+// The second app can't hold all of the records at once, and the third has room for little else.
+fn small_pair() -> Pair<348> { Pair.new([200, 100, 48], [0, 3, 8, 20]) }
+
+// Addresses, sizes and records here can need more than 16 bits.
+fn large_pair() -> Pair<226_000> { Pair.new([150_000, 72_000, 4000], [65, 300, 1500, 66_000]) }
 
 fn refusal_of(call: fn() fails Refusal) -> Refusal? {
   call() catch refusal { return refusal }
@@ -114,20 +116,22 @@ fn Pair.compare(edit self, app: AppId) {
 }
 
 test "the kernel agrees with the model, whatever numbers the apps pass" (steps: List<Step>) {
-  var pair = Pair.new()
+  var pair = small_pair()
   for step in steps { pair.step(step) }
 }
 
 // Generated steps are mostly refused. These are mostly sensible, so that the queues fill up.
-fn likely_step(edit rng: random.Rng, pair: Pair) -> Step {
+fn likely_step<ram_size>(edit rng: random.Rng, pair: Pair<ram_size>) -> Step {
   app = u32(rng.below(3))
   service = u32(rng.below(21) / 5)
   number = u32(rng.below(1 << 32))
   address = u32(rng.below(pair.model.bytes(AppId(app)).size + 1))
+  usage = pair.model.usage(AppId(app))
+  allotment = usage.data + usage.free + usage.records
   running = pair.jobs.reversed().find_where(((_, job)) => u32(job.service) == service) else 0
   age = u8.of(running + rng.below(8) / 7) else 0
   match rng.below(200) {
-    0..=9 => :resize(app, u32(rng.below(allotments[app]) >> rng.below(3)))
+    0..=9 => :resize(app, u32(rng.below(allotment) >> rng.below(3)))
     10..=13 => :store(app, address, List.filled(rng.below(3), u8.wrap(number)))
     14..=29 => :lend(app, service, address, u32(rng.below(6)))
     30..=54 => :subscribe(app, service, if rng.below(6) == 0 { none } else { number })
@@ -142,7 +146,41 @@ fn likely_step(edit rng: random.Rng, pair: Pair) -> Step {
 }
 
 test "they agree over long, busy runs, which meet every refusal and outcome" {
-  var pair = Pair.new(), rng = random.new(each(0..10))
+  var pair = small_pair(), rng = random.new(each(0..10))
   for _ in 0..5000 { pair.step(likely_step(edit rng, pair)) }
+  expect pair.refusals == Set.of(Refusal.all) and pair.outcomes == Set.of(Outcome.all)
+}
+
+// A step that comes within a byte of what the app has room for, or spans much of its data.
+fn greedy_step<ram_size>(edit rng: random.Rng, pair: Pair<ram_size>) -> Step {
+  app = u32(rng.below(3))
+  usage = pair.model.usage(AppId(app))
+  address = rng.below(usage.data + 1)
+  rest = usage.data - address
+  match rng.below(4) {
+    0 => :resize(app, u32(usage.data + usage.free + rng.below(2)))
+    1 => :store(app, u32(address), stripes(rest, u8(rng.below(256))))
+    2 => :lend(app, u32(rng.below(4)), u32(address), u32(rest + rng.below(2)))
+    else => :lend(app, u32(rng.below(4)), 0, 0)
+  }
+}
+
+// Bytes that differ from their neighbors, so that a buffer in the wrong place shows.
+fn stripes(size: Size, first: u8) -> List<u8> {
+  var bytes = List.filled_by(251, at => first +% u8(at))
+  while bytes.size < size { bytes = bytes + bytes }
+  bytes.truncate(size)
+  bytes
+}
+
+test "they agree when the apps are large and greedy" {
+  set_time_limit(120s)
+  var pair = large_pair(), rng = random.new(each(0..4))
+  for _ in 0..3000 {
+    pair.step(
+      if rng.below(5) == 0 { greedy_step(edit rng, pair) } else { likely_step(edit rng, pair) }
+    )
+  }
+
   expect pair.refusals == Set.of(Refusal.all) and pair.outcomes == Set.of(Outcome.all)
 }
