@@ -4,8 +4,8 @@
 pub module
 
 import ./layout { Extent, Layout, Service }
-import ./process { Process }
-import ./record
+import ./process { Completion, Process }
+import ./record { Header }
 
 pub type Callback = process.Callback
 pub type Command = record.Command
@@ -73,13 +73,24 @@ pub type Kernel<ram_size, app_count, service_count> {
   }
 
   // Each app's records are where its directory says, and each is the size that its service needs.
+  // Their headers are intact, and link up its queue of callbacks.
   claim every slot in @slots {
-    slot.process.layout.describes(@ram[slot.start..slot.end])
+    slot.process.is_valid(@ram[slot.start..slot.end])
       and slot.process.layout.extents.size == service_count
   }
   claim every slot in @slots {
     every at, extent in slot.process.layout.extents {
       extent.size == 0 or extent.size == record_header_size + @devices[at].state_size
+    }
+  }
+
+  // A service's job is for a request that its app still has, unless that life has ended.
+  claim every at, device in @devices {
+    if device.job is some(job) {
+      u32(job.service) == at
+        and u32(job.app) < app_count
+        and job.life <= @slots[u32(job.app)].process.life
+        and (@is_from_an_ended_life(job) or @header(u32(job.app), at).progress is :running)
     }
   }
 
@@ -97,6 +108,28 @@ pub type Kernel<ram_size, app_count, service_count> {
   claim every pub method except [complete] {
     every app in 0..@slots.size {
       if @has_callback(app) { (old self).has_callback(app) }
+    }
+  }
+
+  // Only a crash or a restart ends a life, and reaching outside its data is all that crashes an
+  // app.
+  claim every pub method except [crash, restart, load, store] {
+    every app in 0..@slots.size { @lives_on(app, old self) }
+  }
+
+  // While an app lives, only the calls that are named here change its callbacks or its handlers.
+  claim every pub method except [complete, next_callback, subscribe] {
+    every app in 0..@slots.size {
+      if @lives_on(app, old self) { @callbacks(app) == (old self).callbacks(app) }
+    }
+  }
+  claim every pub method except [subscribe] {
+    every app in 0..@slots.size {
+      every service in 0..@devices.size {
+        if @lives_on(app, old self) {
+          @header(app, service).handler == (old self).header(app, service).handler
+        }
+      }
     }
   }
 
@@ -125,6 +158,8 @@ pub fn Kernel.new(
       slot.process.layout.allotment == allotments[at]
         and slot.start + allotments[at] == slot.end <= end
         and slot.process.layout.extents == List.filled(service_count, Extent {})
+        and slot.process.newest_callback is none
+        and slot.process.queue.is_empty()
     }
 
     invariant every i in 0..app {
@@ -194,7 +229,7 @@ pub fn Kernel.load(edit self, app: AppId, address: u32, edit into: [u8]) fails R
   claim @changed_only(app, old self)
   claim succeeds == (old self).may_access(u32(app), address, into.size)
   claim if succeeds {
-    into == @memory(u32(app))[address..address + into.size]
+    into == @memory(u32(app))[address..address + into.size] and @left_alone(u32(app), old self)
   } else {
     @has_crashed(app) and into == old into
   }
@@ -209,6 +244,7 @@ pub fn Kernel.store(edit self, app: AppId, address: u32, bytes: [u8]) fails Refu
   claim if succeeds {
     before = (old self).memory(u32(app))
     @memory(u32(app)) == before[..address] + bytes + before[address + bytes.size..]
+      and @lives_on(u32(app), old self)
   } else {
     @has_crashed(app)
   }
@@ -230,6 +266,20 @@ pub fn Kernel.lend(edit self, app: AppId, service: ServiceId, address: u32, size
 // that tells the app what to run, and none unsubscribes, which drops a callback that's queued.
 pub fn Kernel.subscribe(edit self, app: AppId, service: ServiceId, handler: u32?) fails Refusal {
   claim @changed_only(app, old self)
+  claim if succeeds {
+    queued = (old self).callbacks(u32(app))
+    @callbacks(u32(app))
+      == if handler is none { queued.filter(it => it.service != service) } else { queued }
+  } else {
+    identical(self, old self)
+  }
+
+  claim if succeeds {
+    every at in 0..service_count {
+      @header(u32(app), at).handler
+        == if at == u32(service) { handler } else { (old self).header(u32(app), at).handler }
+    }
+  }
 
   known = @service(service)
   @as_app(app, (edit process, edit memory) => process.subscribe(edit memory, known, handler))
@@ -249,6 +299,13 @@ pub fn Kernel.request(edit self, app: AppId, service: ServiceId, command: Comman
 pub fn Kernel.next_callback(edit self, app: AppId) -> Callback? {
   claim @changed_only(app, old self)
   claim (result is not none) == (old self).has_callback(u32(app))
+  claim (result is none) == (old self).callbacks(u32(app)).is_empty()
+  claim if result is some(Callback { service, handler, value }) {
+    (old self).callbacks(u32(app)) == [Completion { service, value }] + @callbacks(u32(app))
+      and @header(u32(app), u32(service)).handler == handler
+  } else {
+    identical(self, old self)
+  }
 
   @in_app(app, (edit process, edit memory) => process.next_callback(edit memory))
 }
@@ -349,6 +406,21 @@ pub fn Kernel.complete(edit self, job: Job, value: u32) -> Outcome {
     @has_callback(u32(job.app)) == (old self).has_callback(u32(job.app))
   }
 
+  // The callback joins the end of the queue. The job is then over, so it can't queue another.
+  claim (result is :not_running) == not (old self).is_running(job)
+  claim not @is_running(job)
+  claim if result is :not_running {
+    identical(self, old self)
+  } else {
+    app = u32(job.app)
+    (result is :stale) == (old self).is_from_an_ended_life(job)
+      and (result is :queued)
+        == (result is not :stale and (old self).header(app, u32(job.service)).handler is not none)
+      and @callbacks(app)
+        == (old self).callbacks(app)
+          + if result is :queued { [Completion { service: job.service, value }] } else { [] }
+  }
+
   if not @is_running(job) { return :not_running }
   @device(job.service).job = none
   if @is_stale(job) { return :stale }
@@ -378,13 +450,13 @@ fn Kernel.process(self, app: AppId) -> read Process {
 fn unknown_app() -> never { panic("the host named an app that the kernel doesn't have") }
 
 // Does something that the app asked for, unless it has crashed.
-fn Kernel.as_app(edit self, app: AppId, call: fn(edit Process, edit [u8]) fails Refusal) {
+inline fn Kernel.as_app(edit self, app: AppId, call: fn(edit Process, edit [u8]) fails Refusal) {
   if @has_crashed(app) { fail Refusal.crashed }
   @in_app(app, call)
 }
 
 // Every change to an app goes through here, and is given that app and its memory alone.
-fn Kernel.in_app<ram_size, app_count, service_count, R, E>(
+inline fn Kernel.in_app<ram_size, app_count, service_count, R, E>(
   edit self,
   app: AppId,
   action: fn(edit Process, edit [u8]) -> R fails E,
@@ -407,6 +479,13 @@ pub spec fn Kernel.has_record(self, app: Int, service: Int) -> Bool {
   @slots[app].process.layout.extents[service].size > 0
 }
 
+internal spec fn Kernel.header(self, app: Int, service: Int) -> Header {
+  @slots[app].process.layout.headers[service]
+}
+
+// The callbacks that the app has yet to collect, oldest first.
+internal spec fn Kernel.callbacks(self, app: Int) -> [Completion] { @slots[app].process.queue }
+
 pub spec fn Kernel.record_size(self, service: Int) -> Int {
   record_header_size + @devices[service].state_size
 }
@@ -418,14 +497,14 @@ pub spec fn Kernel.can_request(self, app: Int, service: Int) -> Bool {
   service < service_count
     and not @slots[app].process.has_crashed
     and if @has_record(app, service) {
-      record.is_idle(layout.record(@memory(app), service))
+      @header(app, service).progress is :idle
     } else {
       layout.usage().free >= @record_size(service)
     }
 }
 
 pub spec fn Kernel.is_waiting(self, app: Int, service: Int) -> Bool {
-  record.is_waiting(@slots[app].process.layout.record(@memory(app), service))
+  @header(app, service).progress is :waiting(_)
 }
 
 // How many apps get their turn on the service before this one, if they're all waiting.
@@ -441,6 +520,16 @@ pub spec fn Kernel.has_callback(self, app: Int) -> Bool {
 pub spec fn Kernel.is_from_an_ended_life(self, job: Job) -> Bool {
   @slots.get(u32(job.app)) is some(slot)
     and (job.life < slot.process.life or slot.process.has_crashed)
+}
+
+// Whether the app has neither crashed nor been restarted since then.
+pub spec fn Kernel.lives_on(
+  self,
+  app: Int,
+  before: Kernel<ram_size, app_count, service_count>,
+) -> Bool {
+  @slots[app].process.life == before.slots[app].process.life
+    and @slots[app].process.has_crashed == before.slots[app].process.has_crashed
 }
 
 // Whether the app, and every byte of its memory, is as it was.

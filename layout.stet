@@ -28,9 +28,14 @@ pub type Layout {
   pub readonly data_end: u32,
   records_start: u32,
   directory_start: u32,
-  pub readonly extents: ProofOnly<List<Extent>>,  // One for each service. A build leaves this out.
+
+  // These have an item for each service, and say what's in the memory. A build leaves them out.
+  pub readonly extents: ProofOnly<List<Extent>>,
+  pub readonly headers: ProofOnly<List<Header>>,
 } where data_end <= records_start <= directory_start <= allotment
   claim @allotment - @directory_start == entry_size * @extents.size
+  claim @headers.size == @extents.size
+  claim every at, extent in @extents { extent.size > 0 or @headers[at] == Header {} }
 
   // The records fill their part of the memory, with no gap and no overlap.
   claim @directory_start - @records_start == @extents.sum(extent => extent.size)
@@ -53,6 +58,7 @@ pub fn Layout.new(allotment: u32, service_count: Size) -> Layout? {
     records_start: directory_start,
     directory_start,
     extents: proof_only(List.filled(service_count, Extent {})),
+    headers: proof_only(List.filled(service_count, Header {})),
   }
 }
 
@@ -66,6 +72,7 @@ pub fn Layout.clear(edit self, edit memory: [u8]) {
 
   memory[@directory_start..].fill(0)
   @extents = proof_only(List.filled(@extents.size, Extent {}))
+  @headers = proof_only(List.filled(@headers.size, Header {}))
   @data_end = 0
   @records_start = @directory_start
 }
@@ -93,6 +100,10 @@ fn Layout.entry_address(self, service: ServiceId) -> Int {
 
 // Returns the address of the service's record, if the app has used that service.
 pub fn Layout.find(self, memory: [u8], service: ServiceId) -> Int? {
+  proved require @describes(memory), u32(service) < @extents.size
+  claim (result is not none) == @has_record(u32(service))
+  claim if result is some(address) { address == @record_start(u32(service)) }
+
   depth = memory.load_le32(@entry_address(service))
   if depth == 0 { none } else { Int(@directory_start) - depth }
 }
@@ -120,15 +131,22 @@ pub fn Layout.carve(edit self, edit memory: [u8], service: Service) -> Bool {
 
 // Returns the header of the service's record. If there's no record, that's a new one's header.
 pub fn Layout.header(self, memory: [u8], service: ServiceId) -> Header {
+  proved require @describes(memory), u32(service) < @extents.size
+  claim result == @headers[u32(service)]
+
   address = @find(memory, service) else return Header {}
   Header.load(memory[address..@directory_start])
 }
 
-pub fn Layout.set_header(self, edit memory: [u8], service: ServiceId, header: Header) {
-  claim if @describes(old memory) { @describes(memory) }
+pub fn Layout.set_header(edit self, edit memory: [u8], service: ServiceId, header: Header) {
+  proved require @describes(memory), @has_record(u32(service))
+  claim @describes(memory)
+  claim identical(self, Layout { ..old self, headers: @headers })
+  claim @headers == (old @headers).with_item_at(u32(service), header)
 
   address = @find(memory, service) else panic("a record is carved before it's changed")
   header.store(edit memory[address..@directory_start])
+  @headers = proof_only(@headers.with_item_at(u32(service), header))
 }
 
 // Passes `work` the service's state and the buffer that it was lent, and nothing else.
@@ -138,6 +156,10 @@ pub fn Layout.open<R>(
   service: Service,
   work: fn(edit [u8], edit [u8]) -> R,
 ) -> R {
+  proved require @describes(memory), @has_record(u32(service.id))
+  proved require @extents[u32(service.id)].size == service.record_size()
+  claim @describes(memory)
+
   address = @find(memory, service.id) else panic("a job's app has a record")
   loan = @header(memory, service.id).loan
   state_start = address + header_size - @data_end
@@ -149,15 +171,28 @@ pub fn Layout.open<R>(
   })
 }
 
-// Whether this is the layout's memory, and its directory says where the records are.
+// Whether this is the layout's memory: its directory says where the records are, and each record
+// begins with its header.
 pub spec fn Layout.describes(self, memory: [u8]) -> Bool {
-  memory.size == @allotment and every at, extent in @extents {
-    memory.load_le32(@directory_start + entry_size * at) == extent.depth
-  }
+  opaque
+
+  memory.size == @allotment
+    and (every at, extent in @extents {
+      memory.load_le32(@directory_start + entry_size * at) == extent.depth
+    })
+    and every at in 0..@extents.size {
+      if @has_record(at) { @headers[at].is_stored_in(@header_bytes(memory, at)) }
+    }
 }
 
-// The bytes of a service's record. There are none if the app hasn't used that service.
-pub spec fn Layout.record(self, memory: [u8], service: Int) -> [u8] {
-  start = @directory_start - @extents[service].depth
-  memory[start..start + @extents[service].size]
+pub spec fn Layout.has_record(self, service: Int) -> Bool {
+  0 <= service < @extents.size and @extents[service].size > 0
+}
+
+pub spec fn Layout.record_start(self, service: Int) -> Int {
+  @directory_start - @extents[service].depth
+}
+
+spec fn Layout.header_bytes(self, memory: [u8], service: Int) -> [u8] {
+  memory[@record_start(service)..@record_start(service) + header_size]
 }

@@ -2,7 +2,7 @@
 // app's memory, so no answer can depend on what another app has done.
 
 import ./layout { Layout, Service }
-import ./record { Command, Header, Loan, Progress, Queued, ServiceId, is_waiting }
+import ./record { Command, Header, Loan, Progress, Queued, ServiceId }
 
 // Why a system call was refused.
 pub type Refusal = out_of_memory | outside_data | no_such_service | still_lent | busy | crashed
@@ -23,6 +23,9 @@ Refusal is Shown {
 // Tells an app that its job on a service has finished, with the value that the driver gave.
 pub data Callback { service: ServiceId, handler: u32, value: u32 }
 
+// A finished job whose callback is queued. Only proofs use this.
+pub data Completion { service: ServiceId, value: u32 }
+
 pub type Process {
   pub readonly layout: Layout,
   pub readonly life: Int = 0,  // How many times the app has been restarted.
@@ -31,6 +34,9 @@ pub type Process {
   // The queue of callbacks is a ring through the app's records, so it can't overflow. The newest
   // one links to the oldest.
   pub readonly newest_callback: ServiceId? = none,
+
+  // What's in the ring, oldest first. A build leaves this out.
+  pub readonly queue: ProofOnly<List<Completion>> = proof_only([]),
 }
 
 pub fn Process.new(layout: Layout) -> Process { Process { layout } }
@@ -38,23 +44,35 @@ pub fn Process.new(layout: Layout) -> Process { Process { layout } }
 // Ends the app's life. Its loans, subscriptions, requests and callbacks are all in its records, so
 // they go when those do, and there's nothing to find or to free elsewhere.
 pub fn Process.crash(edit self, edit memory: [u8]) {
+  proved require memory.size == @layout.allotment
+  claim @is_valid(memory)
+
   @layout.clear(edit memory)
   @newest_callback = none
+  @queue = proof_only([])
   @has_crashed = true
 }
 
 pub fn Process.restart(edit self, edit memory: [u8]) {
+  proved require memory.size == @layout.allotment
+
   @crash(edit memory)
   @has_crashed = false
   @life += 1
 }
 
 pub fn Process.resize_data(edit self, edit memory: [u8], size: u32) {
+  proved require @is_valid(memory), not @has_crashed
+  claim @is_valid(memory)
+
   if size < @layout.data_end and @has_lent_beyond(memory, size) { fail Refusal.still_lent }
   if not @layout.resize_data(edit memory, size) { fail Refusal.out_of_memory }
 }
 
 fn Process.has_lent_beyond(self, memory: [u8], address: u32) -> Bool {
+  proved require @layout.describes(memory)
+  claim result == any header in @layout.headers { header.loan.end > address }
+
   for service in 0..@layout.service_count() {
     if @layout.header(memory, ServiceId(u32(service))).loan.end > address { return true }
   }
@@ -63,24 +81,33 @@ fn Process.has_lent_beyond(self, memory: [u8], address: u32) -> Bool {
 }
 
 pub fn Process.load(edit self, edit memory: [u8], address: u32, edit into: [u8]) {
+  proved require @is_valid(memory)
+  claim @is_valid(memory)
+
   @guard_access(edit memory, address, into.size)
   into.copy_from(memory[address..Int(address) + into.size])
 }
 
 pub fn Process.store(edit self, edit memory: [u8], address: u32, bytes: [u8]) {
+  proved require @is_valid(memory)
+  claim @is_valid(memory)
+
   @guard_access(edit memory, address, bytes.size)
   memory[address..Int(address) + bytes.size].copy_from(bytes)
 }
 
 // Crashes an app that reaches outside its data, as a memory protection unit would.
 fn Process.guard_access(edit self, edit memory: [u8], address: u32, size: Size) {
+  proved require memory.size == @layout.allotment
+
   if @layout.is_data(address, size) { return }
   @crash(edit memory)
   fail Refusal.outside_data
 }
 
 pub fn Process.lend(edit self, edit memory: [u8], service: Service, address: u32, size: u32) {
-  proved require @layout.describes(memory)
+  proved require @is_valid(memory), not @has_crashed, @knows(service.id)
+  claim @is_valid(memory)
 
   if not @layout.is_data(address, size) { fail Refusal.outside_data }
   header = @layout.header(memory, service.id)
@@ -90,7 +117,14 @@ pub fn Process.lend(edit self, edit memory: [u8], service: Service, address: u32
 }
 
 pub fn Process.subscribe(edit self, edit memory: [u8], service: Service, handler: u32?) {
-  proved require @layout.describes(memory)
+  proved require @is_valid(memory), not @has_crashed, @knows(service.id)
+  claim @is_valid(memory)
+  claim @queue
+    == if handler is none {
+      (old @queue).filter(it => it.service != service.id)
+    } else {
+      old @queue
+    }
 
   header = @layout.header(memory, service.id)
   @save(edit memory, service, Header { ..header, handler })
@@ -98,7 +132,8 @@ pub fn Process.subscribe(edit self, edit memory: [u8], service: Service, handler
 }
 
 pub fn Process.request(edit self, edit memory: [u8], service: Service, command: Command) {
-  proved require @layout.describes(memory)
+  proved require @is_valid(memory), not @has_crashed, @knows(service.id)
+  claim @is_valid(memory)
 
   header = @layout.header(memory, service.id)
   if header.progress is not :idle { fail Refusal.busy }
@@ -108,7 +143,13 @@ pub fn Process.request(edit self, edit memory: [u8], service: Service, command: 
 // Stores a header, and first carves the record if this is the app's first use of the service. A
 // call does this after its other checks, so that a refusal costs the app nothing.
 fn Process.save(edit self, edit memory: [u8], service: Service, header: Header) {
-  proved require @layout.describes(memory)
+  proved require @layout.describes(memory), @knows(service.id)
+  claim @layout.describes(memory)
+  claim if succeeds {
+    @layout.headers == (old @layout).headers.with_item_at(u32(service.id), header)
+  } else {
+    identical(self, old self) and memory == old memory
+  }
 
   if @layout.find(memory, service.id) is none {
     if header == Header {} { return }  // Giving up what the app never had doesn't need a record.
@@ -119,12 +160,20 @@ fn Process.save(edit self, edit memory: [u8], service: Service, header: Header) 
 }
 
 // Marks the app's waiting request as running, and returns it.
-pub fn Process.begin(self, edit memory: [u8], service: ServiceId) -> Command? {
-  claim if @layout.describes(old memory) {
-    (result is not none) == is_waiting(@layout.record(old memory, u32(service)))
+pub fn Process.begin(edit self, edit memory: [u8], service: ServiceId) -> Command? {
+  proved require @is_valid(memory), @knows(service)
+  claim @is_valid(memory)
+  claim (result is not none) == ((old self).header(service).progress is :waiting(_))
+  claim if result is some(command) {
+    before = (old self).header(service)
+    headers =
+      (old @layout).headers.with_item_at(u32(service), Header { ..before, progress: :running })
+    before.progress == :waiting(command) and @layout.headers == headers
+  } else {
+    identical(self, old self) and memory == old memory
   }
 
-  claim if result is none { memory == old memory }
+  claim @layout.extents == (old @layout).extents and @layout.usage() == (old @layout).usage()
 
   :waiting(command) = @layout.header(memory, service).progress else return none
   @set_progress(edit memory, service, :running)
@@ -134,6 +183,15 @@ pub fn Process.begin(self, edit memory: [u8], service: ServiceId) -> Command? {
 // Ends the app's running request, and queues its callback. It returns false if the app isn't
 // subscribed.
 pub fn Process.finish(edit self, edit memory: [u8], service: ServiceId, value: u32) -> Bool {
+  proved require @is_valid(memory), @knows(service), @header(service).progress is :running
+  claim @is_valid(memory)
+  claim @queue == if result { old @queue + [Completion { service, value }] } else { old @queue }
+  claim @set_only(
+    service,
+    Header { ..(old self).header(service), progress: @header(service).progress },
+    old self,
+  )
+
   if @layout.header(memory, service).handler is none {
     @set_progress(edit memory, service, :idle)
     return false
@@ -147,10 +205,18 @@ pub fn Process.finish(edit self, edit memory: [u8], service: ServiceId, value: u
 
   @set_progress(edit memory, service, :queued(Queued { value, next: oldest }))
   @newest_callback = service
+  @queue = proof_only(@queue + [Completion { service, value }])
   true
 }
 
 pub fn Process.next_callback(edit self, edit memory: [u8]) -> Callback? {
+  proved require @is_valid(memory)
+  claim @is_valid(memory)
+  claim (result is none) == (old @queue).is_empty()
+  claim if result is some(callback) {
+    old @queue == [Completion { service: callback.service, value: callback.value }] + @queue
+  }
+
   service = @queued(memory, try @newest_callback).next
   value = @queued(memory, service).value
   handler = @layout.header(memory, service).handler else panic("unsubscribing drops the callback")
@@ -160,18 +226,31 @@ pub fn Process.next_callback(edit self, edit memory: [u8]) -> Callback? {
 
 // Takes a callback out of the queue, which lets the app ask that service again.
 fn Process.unqueue(edit self, edit memory: [u8], service: ServiceId) {
+  proved require @layout.describes(memory), @has_ring(), @knows(service), @is_queued(service)
+  claim @layout.describes(memory), @has_ring()
+  claim @queue == (old @queue).without((old self).place_in_queue(service))
+  claim @set_only(service, Header { ..(old self).header(service), progress: :idle }, old self)
+
+  spec place = @place_in_queue(service)
   previous = @queued_before(memory, service)
   @link(edit memory, previous, @queued(memory, service).next)
   @set_progress(edit memory, service, :idle)
   if @newest_callback == service {
     @newest_callback = if previous == service { none } else { previous }
   }
+
+  @queue = proof_only(@queue.without(place))
 }
 
 // The search starts at the newest callback, so it takes one step for the oldest.
 fn Process.queued_before(self, memory: [u8], service: ServiceId) -> ServiceId {
+  proved require @layout.describes(memory), @has_ring(), @knows(service), @is_queued(service)
+  claim result == @service_before(@place_in_queue(service))
+
   var previous = @newest_callback else panic("a queue that has a callback has a newest one")
-  for _ in 0..@layout.service_count() {
+  for passed in 0..@layout.service_count() {
+    invariant passed <= @place_in_queue(service) and previous == @service_before(passed)
+
     next = @queued(memory, previous).next
     if next == service { return previous }
     previous = next
@@ -181,15 +260,80 @@ fn Process.queued_before(self, memory: [u8], service: ServiceId) -> ServiceId {
 }
 
 fn Process.queued(self, memory: [u8], service: ServiceId) -> Queued {
+  proved require @layout.describes(memory), @knows(service), @is_queued(service)
+
   :queued(queued) =
     @layout.header(memory, service).progress else panic("the ring has only queued callbacks")
   queued
 }
 
-fn Process.link(self, edit memory: [u8], service: ServiceId, next: ServiceId) {
+fn Process.link(edit self, edit memory: [u8], service: ServiceId, next: ServiceId) {
+  proved require @layout.describes(memory), @knows(service), @is_queued(service)
+
   @set_progress(edit memory, service, :queued(Queued { ..@queued(memory, service), next }))
 }
 
-fn Process.set_progress(self, edit memory: [u8], service: ServiceId, progress: Progress) {
+fn Process.set_progress(edit self, edit memory: [u8], service: ServiceId, progress: Progress) {
+  proved require @layout.describes(memory), @layout.has_record(u32(service))
+
   @layout.set_header(edit memory, service, Header { ..@layout.header(memory, service), progress })
+}
+
+// What every call can rely on, and has to leave true.
+pub spec fn Process.is_valid(self, memory: [u8]) -> Bool {
+  @layout.describes(memory)
+    and @has_ring()
+    and (every header in @layout.headers {
+      if header.progress is :queued(_) { header.handler is not none }
+    })
+    and if @has_crashed {
+      @layout.data_end == 0
+        and @queue.is_empty()
+        and every extent in @layout.extents { extent.size == 0 }
+    }
+}
+
+// Whether the records' links go round the queue, which has each queued callback once.
+spec fn Process.has_ring(self) -> Bool {
+  opaque
+
+  @newest_callback == @queue.last()?.service
+    and (every place, it in @queue {
+      next = @queue[if place + 1 < @queue.size { place + 1 } else { 0 }].service
+      @knows(it.service)
+        and @header(it.service).progress == :queued(Queued { value: it.value, next })
+    })
+    and (every j in 0..@queue.size {
+      every i in 0..j { @queue[i].service != @queue[j].service }
+    })
+    and every at, header in @layout.headers {
+      if header.progress is :queued(_) {
+        any it in @queue { u32(it.service) == at }
+      }
+    }
+}
+
+// Whether the service now has this header, and the others differ at most in the ring's links.
+spec fn Process.set_only(self, service: ServiceId, header: Header, before: Process) -> Bool {
+  @layout.headers.size == before.layout.headers.size
+    and @header(service) == header
+    and every at, other in @layout.headers {
+      at == u32(service) or other.is_relinked(before.layout.headers[at])
+    }
+}
+
+spec fn Process.knows(self, service: ServiceId) -> Bool { u32(service) < @layout.headers.size }
+
+spec fn Process.header(self, service: ServiceId) -> Header { @layout.headers[u32(service)] }
+
+spec fn Process.is_queued(self, service: ServiceId) -> Bool {
+  @header(service).progress is :queued(_)
+}
+
+spec fn Process.place_in_queue(self, service: ServiceId) -> Int {
+  @queue.find_where(it => it.service == service) else @queue.size
+}
+
+spec fn Process.service_before(self, place: Int) -> ServiceId {
+  @queue[if place > 0 { place - 1 } else { @queue.size - 1 }].service
 }

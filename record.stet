@@ -32,6 +32,9 @@ pub data Header { handler: u32? = none, loan: Loan = Loan {}, progress: Progress
 
 pub fn Header.load(record: [u8]) -> Header {
   require record.size >= header_size
+  claim every header: Header {
+    if header.is_stored_in(record[..header_size]) { result == header }
+  }
 
   first = record.load_le32(request_at)
   second = record.load_le32(request_at + 4)
@@ -50,6 +53,8 @@ pub fn Header.load(record: [u8]) -> Header {
 
 pub fn Header.store(self, edit record: [u8]) {
   require record.size >= header_size
+  claim @is_stored_in(record[..header_size])
+  claim record[header_size..] == (old record)[header_size..]
 
   record[is_subscribed_at] = if @handler is none { 0 } else { 1 }
   if @handler is some(handler) { record.store_le32(handler_at, handler) }
@@ -71,6 +76,34 @@ pub fn Header.store(self, edit record: [u8]) {
   }
 }
 
-pub spec fn is_idle(record: [u8]) -> Bool { record.get(progress_at) == 0 }
+// Whether these bytes are a header, and read back as this one.
+pub spec fn Header.is_stored_in(self, bytes: [u8]) -> Bool {
+  opaque
 
-pub spec fn is_waiting(record: [u8]) -> Bool { record.get(progress_at) == 1 }
+  if bytes.size != header_size { return false }
+  first = bytes.load_le32(request_at)
+  second = bytes.load_le32(request_at + 4)
+  (bytes[is_subscribed_at] == 0) == (@handler is none)
+    and (if @handler is some(handler) { bytes.load_le32(handler_at) == handler })
+    and bytes.load_le32(loan_start_at) == @loan.start
+    and bytes.load_le32(loan_end_at) == @loan.end
+    and match @progress {
+      :idle => bytes[progress_at] == 0
+      :waiting(command) =>
+        bytes[progress_at] == 1 and first == command.operation and second == command.argument
+      :running => bytes[progress_at] == 2
+      :queued(queued) =>
+        bytes[progress_at] == 3 and first == queued.value and second == u32(queued.next)
+    }
+}
+
+// Whether this is the same header, but for where its callback links to.
+pub spec fn Header.is_relinked(self, before: Header) -> Bool {
+  @handler == before.handler
+    and @loan == before.loan
+    and if before.progress is :queued(_) {
+      @progress is :queued(_)
+    } else {
+      @progress == before.progress
+    }
+}
