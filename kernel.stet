@@ -220,6 +220,11 @@ pub fn Kernel.resize_data(edit self, app: AppId, size: u32) fails Refusal {
   claim @changed_only(app, old self)
   claim if succeeds { @usage(app).data == size } else { identical(self, old self) }
   claim @usage(app).records == (old self).usage(app).records
+  claim if (old self).resize_refusal(u32(app), size) is some(why) {
+    fails refusal and refusal == why
+  } else {
+    succeeds
+  }
 
   @as_app(app, (edit process, edit memory) => process.resize_data(edit memory, size))
 }
@@ -257,6 +262,13 @@ pub fn Kernel.store(edit self, app: AppId, address: u32, bytes: [u8]) fails Refu
 pub fn Kernel.lend(edit self, app: AppId, service: ServiceId, address: u32, size: u32)
     fails Refusal {
   claim @changed_only(app, old self)
+  claim if (old self).lend_refusal(u32(app), u32(service), address, size) is some(why) {
+    fails refusal and refusal == why
+  } else {
+    succeeds
+  }
+
+  claim if fails { identical(self, old self) }
 
   known = @service(service)
   @as_app(app, (edit process, edit memory) => process.lend(edit memory, known, address, size))
@@ -266,6 +278,12 @@ pub fn Kernel.lend(edit self, app: AppId, service: ServiceId, address: u32, size
 // that tells the app what to run, and none unsubscribes, which drops a callback that's queued.
 pub fn Kernel.subscribe(edit self, app: AppId, service: ServiceId, handler: u32?) fails Refusal {
   claim @changed_only(app, old self)
+  claim if (old self).subscribe_refusal(u32(app), u32(service), handler) is some(why) {
+    fails refusal and refusal == why
+  } else {
+    succeeds
+  }
+
   claim if succeeds {
     queued = (old self).callbacks(u32(app))
     @callbacks(u32(app))
@@ -327,6 +345,23 @@ pub fn Kernel.start_job(edit self, service: ServiceId) -> Job? {
     every other in 0..service_count {
       if (old self).can_request(app, other) { @can_request(app, other) }
     }
+  }
+
+  // The request that it takes up is now running, and nothing else of that app's is different.
+  claim if result is some(job) {
+    app = u32(job.app)
+    before = (old self).header(app, u32(service))
+    before.progress == :waiting(job.command)
+      and @usage(job.app) == (old self).usage(job.app)
+      and every other in 0..service_count {
+        @has_record(app, other) == (old self).has_record(app, other)
+          and @header(app, other)
+            == if other == u32(service) {
+              Header { ..before, progress: :running }
+            } else {
+              (old self).header(app, other)
+            }
+      }
   }
 
   // A free service starts a job if anyone is waiting. It picks the first in line, who then goes to
@@ -501,6 +536,56 @@ pub spec fn Kernel.can_request(self, app: Int, service: Int) -> Bool {
     } else {
       layout.usage().free >= @record_size(service)
     }
+}
+
+// Why a call would be refused, or none if it would be accepted. Nor do these read another app.
+
+pub spec fn Kernel.resize_refusal(self, app: Int, size: Int) -> Refusal? {
+  process = try @slots.get(app)?.process
+  if process.has_crashed { return :crashed }
+  if any service in 0..service_count { @header(app, service).loan.end > size } {
+    return :still_lent
+  }
+
+  usage = process.layout.usage()
+  if size > usage.data + usage.free { :out_of_memory } else { none }
+}
+
+pub spec fn Kernel.lend_refusal(self, app: Int, service: Int, address: Int, size: Int) -> Refusal? {
+  if service >= service_count { return :no_such_service }
+  process = try @slots.get(app)?.process
+  if process.has_crashed { return :crashed }
+  if address + size > process.layout.usage().data { return :outside_data }
+  if @header(app, service).progress is :waiting(_) | :running { return :busy }
+  if size > 0 and not @has_room(app, service) { :out_of_memory } else { none }
+}
+
+pub spec fn Kernel.subscribe_refusal(self, app: Int, service: Int, handler: u32?) -> Refusal? {
+  if service >= service_count { return :no_such_service }
+  process = try @slots.get(app)?.process
+  if process.has_crashed { return :crashed }
+  if handler is not none and not @has_room(app, service) { :out_of_memory } else { none }
+}
+
+// Whether all that those refusals depend on is as it was.
+pub spec fn Kernel.has_same_means(
+  self,
+  app: Int,
+  before: Kernel<ram_size, app_count, service_count>,
+) -> Bool {
+  @lives_on(app, before)
+    and @slots[app].process.layout.usage() == before.slots[app].process.layout.usage()
+    and every service in 0..service_count {
+      (now, was) = (@header(app, service), before.header(app, service))
+      @has_room(app, service) == before.has_room(app, service)
+        and now.loan == was.loan
+        and (now.progress is :waiting(_) | :running) == (was.progress is :waiting(_) | :running)
+    }
+}
+
+// Whether the app has its record for the service, or the free space for one.
+pub spec fn Kernel.has_room(self, app: Int, service: Int) -> Bool {
+  @has_record(app, service) or @slots[app].process.layout.usage().free >= @record_size(service)
 }
 
 pub spec fn Kernel.is_waiting(self, app: Int, service: Int) -> Bool {

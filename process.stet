@@ -151,6 +151,14 @@ fn Process.save(edit self, edit memory: [u8], service: Service, header: Header) 
     identical(self, old self) and memory == old memory
   }
 
+  claim if (old @layout).has_record(u32(service.id))
+      or header == Header {}
+      or (old @layout).usage().free >= service.record_size() {
+    succeeds
+  } else {
+    fails :out_of_memory
+  }
+
   if @layout.find(memory, service.id) is none {
     if header == Header {} { return }  // Giving up what the app never had doesn't need a record.
     if not @layout.carve(edit memory, service) { fail Refusal.out_of_memory }
@@ -283,6 +291,9 @@ fn Process.set_progress(edit self, edit memory: [u8], service: ServiceId, progre
 pub spec fn Process.is_valid(self, memory: [u8]) -> Bool {
   @layout.describes(memory)
     and @has_ring()
+    and (every header in @layout.headers {
+      header.loan.start <= header.loan.end <= @layout.data_end
+    })
     and (every header in @layout.headers {
       if header.progress is :queued(_) { header.handler is not none }
     })

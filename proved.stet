@@ -1,7 +1,7 @@
 // Laws about whole runs of the kernel. This file is only here for its proofs, and can't be imported
 // by the package's users. A proof is for one size of kernel at a time, so these use a kiosk's.
 
-import ./kernel { AppId, Command, Job, Kernel, ServiceId }
+import ./kernel { AppId, Command, Job, Kernel, Refusal, ServiceId }
 
 pub type Board = Kernel<32768, 3, 3>
 
@@ -31,6 +31,11 @@ pub type Step =
 pub fn take_step(edit board: Board, app: AppId, step: Step) {
   claim never allocates
   claim terminates
+  claim every other in 0..3 {
+    if not (Turn { app, step }).is_about(AppId(u32(other))) {
+      board.has_same_means(other, old board)
+    }
+  }
 
   match step {
     :resize_data(size) => board.resize_data(app, size) catch _ {}
@@ -99,6 +104,50 @@ pub fn is_accepted_after_others(
 
   board.request(app, service, command) catch _ { return false }
   true
+}
+
+// The other calls at which an app can find that its memory is full.
+pub type Call =
+  | resize_data(u32)
+  | lend(service: ServiceId, address: u32, size: u32)
+  | subscribe(service: ServiceId, handler: u32?)
+
+// Those get the same answer whether or not the other apps have first done anything at all.
+pub fn is_answered_as_if_alone(edit board: Board, app: AppId, call: Call, turns: [Turn]) -> Bool {
+  proved require u32(app) < 3
+  proved require every turn in turns { not turn.is_about(app) }
+  claim result
+
+  var alone = copy board
+  for turn in turns {
+    invariant board.has_same_means(u32(app), alone)
+
+    take_step(edit board, turn.app, turn.step)
+  }
+
+  call.make(edit board, app) == call.make(edit alone, app)
+}
+
+fn Call.make(self, edit board: Board, app: AppId) -> Refusal? {
+  claim result == @expected(old board, app)
+
+  match self {
+    :resize_data(size) => board.resize_data(app, size)
+    :lend(service, address, size) => board.lend(app, service, address, size)
+    :subscribe(service, handler) => board.subscribe(app, service, handler)
+  } catch refusal {
+    return refusal
+  }
+
+  none
+}
+
+spec fn Call.expected(self, board: Board, app: AppId) -> Refusal? {
+  match self {
+    :resize_data(size) => board.resize_refusal(u32(app), size)
+    :lend(service, address, size) => board.lend_refusal(u32(app), u32(service), address, size)
+    :subscribe(service, handler) => board.subscribe_refusal(u32(app), u32(service), handler)
+  }
 }
 
 spec fn Turn.is_about(self, app: AppId) -> Bool {
