@@ -133,6 +133,18 @@ pub type Kernel<ram_size, app_count, service_count> {
     }
   }
 
+  // A request waits, with its command, until it's started. Those two calls say what they change.
+  claim every pub method except [request, start_job] {
+    every app in 0..@slots.size {
+      every service in 0..@devices.size {
+        if @lives_on(app, old self) { @waiting(app, service) == (old self).waiting(app, service) }
+      }
+    }
+  }
+
+  // A service keeps its job until that's completed.
+  claim every pub method except [start_job, complete] { @devices == old @devices }
+
   // Only starting a job moves a service's line, so an app can't get ahead by restarting.
   claim every device in @devices { device.next_turn < max(app_count, 1) }
   claim every pub method except [start_job] {
@@ -308,6 +320,12 @@ pub fn Kernel.request(edit self, app: AppId, service: ServiceId, command: Comman
   claim @changed_only(app, old self)
   claim if u32(app) < app_count { succeeds == (old self).can_request(u32(app), u32(service)) }
   claim if succeeds { @is_waiting(u32(app), u32(service)) } else { identical(self, old self) }
+  claim if succeeds {
+    every at in 0..service_count {
+      @waiting(u32(app), at)
+        == if at == u32(service) { command } else { (old self).waiting(u32(app), at) }
+    }
+  }
 
   known = @service(service)
   @as_app(app, (edit process, edit memory) => process.request(edit memory, known, command))
@@ -338,7 +356,7 @@ pub fn Kernel.start_job(edit self, service: ServiceId) -> Job? {
   }
 
   claim if result is some(job) {
-    job.service == service and job.life == (old self).life(job.app)
+    job.service == service and job.life == (old self).life(job.app) and @is_current(job)
   }
 
   claim every app in 0..app_count {
@@ -442,8 +460,9 @@ pub fn Kernel.complete(edit self, job: Job, value: u32) -> Outcome {
   }
 
   // The callback joins the end of the queue. The job is then over, so it can't queue another.
-  claim (result is :not_running) == not (old self).is_running(job)
-  claim not @is_running(job)
+  claim (result is :not_running) == not (old self).is_current(job)
+  claim if result is not :not_running { @devices[u32(job.service)].job is none }
+  claim every at, device in @devices { at == u32(job.service) or device == (old @devices)[at] }
   claim if result is :not_running {
     identical(self, old self)
   } else {
@@ -592,6 +611,11 @@ pub spec fn Kernel.is_waiting(self, app: Int, service: Int) -> Bool {
   @header(app, service).progress is :waiting(_)
 }
 
+// The command that the app is waiting for the service to take up.
+pub spec fn Kernel.waiting(self, app: Int, service: Int) -> Command? {
+  if @header(app, service).progress is :waiting(command) { command } else { none }
+}
+
 // How many apps get their turn on the service before this one, if they're all waiting.
 pub spec fn Kernel.place_in_line(self, app: Int, service: Int) -> Int {
   first = @devices[service].next_turn
@@ -601,6 +625,9 @@ pub spec fn Kernel.place_in_line(self, app: Int, service: Int) -> Int {
 pub spec fn Kernel.has_callback(self, app: Int) -> Bool {
   @slots.get(app) is some(slot) and slot.process.newest_callback is not none
 }
+
+// Whether this is the job that its service has started, and not yet completed.
+pub spec fn Kernel.is_current(self, job: Job) -> Bool { @devices.get(u32(job.service))?.job == job }
 
 pub spec fn Kernel.is_from_an_ended_life(self, job: Job) -> Bool {
   @slots.get(u32(job.app)) is some(slot)

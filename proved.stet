@@ -37,6 +37,17 @@ pub fn take_step(edit board: Board, app: AppId, step: Step) {
     }
   }
 
+  claim every service in 0..3 {
+    if step != :start_job(ServiceId(u32(service))) {
+      every other in 0..3 {
+        board.place_in_line(other, service) == (old board).place_in_line(other, service)
+          and if board.lives_on(other, old board) and (old board).is_waiting(other, service) {
+            board.waiting(other, service) == (old board).waiting(other, service)
+          }
+      }
+    }
+  }
+
   match step {
     :resize_data(size) => board.resize_data(app, size) catch _ {}
     :load(address) => {
@@ -156,4 +167,42 @@ spec fn Turn.is_about(self, app: AppId) -> Bool {
     :enter(job, _) | :complete(job, _) => job.app == app
     else => @app == app
   }
+}
+
+// A waiting app is served, with the command that it asked for, before any other app is served
+// twice. That holds whatever it and the others do meanwhile, unless it crashes or restarts.
+pub fn is_served_in_turn(
+  edit board: Board,
+  app: AppId,
+  service: ServiceId,
+  command: Command,
+  turns: [Turn],
+) -> Bool {
+  spec me = Int(u32(app))
+  spec line = Int(u32(service))
+  proved require me < 3 and line < 3 and board.waiting(me, line) == command
+  claim result
+
+  life = board.life(app)
+  var was_served = [false; 3]
+  for turn in turns {
+    invariant board.waiting(me, line) == command
+    invariant board.life(app) == life and not board.has_crashed(app)
+    invariant every other in 0..3 {
+      if was_served[other] {
+        board.place_in_line(other, line) > board.place_in_line(me, line)
+      }
+    }
+
+    if turn.step is :start_job(started) and started == service {
+      job = board.start_job(service) else continue
+      if job.app == app { return job.command == command }
+      if replace(edit was_served[u32(job.app)], true) { return false }
+    } else {
+      take_step(edit board, turn.app, turn.step)
+      if board.life(app) != life or board.has_crashed(app) { break }
+    }
+  }
+
+  true
 }
