@@ -5,7 +5,7 @@ pub module
 
 import ./layout { Extent, Layout, Service }
 import ./process { Completion, Process }
-import ./record { Header }
+import ./record { Header, Loan }
 
 pub type Callback = process.Callback
 pub type Command = record.Command
@@ -133,6 +133,29 @@ pub type Kernel<ram_size, app_count, service_count> {
     }
   }
 
+  // Likewise for its data, its loans, and the state that each service keeps for it.
+  claim every pub method except [resize_data, store, enter] {
+    every app in 0..@slots.size {
+      if @lives_on(app, old self) { @data(app) == (old self).data(app) }
+    }
+  }
+  claim every pub method except [lend] {
+    every app in 0..@slots.size {
+      every service in 0..@devices.size {
+        if @lives_on(app, old self) {
+          @header(app, service).loan == (old self).header(app, service).loan
+        }
+      }
+    }
+  }
+  claim every pub method except [enter] {
+    every app in 0..@slots.size {
+      every service in 0..@devices.size {
+        if @lives_on(app, old self) { @state(app, service) == (old self).state(app, service) }
+      }
+    }
+  }
+
   // A request waits, with its command, until it's started. Those two calls say what they change.
   claim every pub method except [request, start_job] {
     every app in 0..@slots.size {
@@ -232,6 +255,7 @@ pub fn Kernel.resize_data(edit self, app: AppId, size: u32) fails Refusal {
   claim @changed_only(app, old self)
   claim if succeeds { @usage(app).data == size } else { identical(self, old self) }
   claim @usage(app).records == (old self).usage(app).records
+  claim every at, byte in @data(u32(app)) { byte == ((old self).data(u32(app)).get(at) else 0) }
   claim if (old self).resize_refusal(u32(app), size) is some(why) {
     fails refusal and refusal == why
   } else {
@@ -280,7 +304,15 @@ pub fn Kernel.lend(edit self, app: AppId, service: ServiceId, address: u32, size
     succeeds
   }
 
-  claim if fails { identical(self, old self) }
+  claim if succeeds {
+    loan = if size == 0 { Loan {} } else { Loan { start: address, end: address + size } }
+    every at in 0..service_count {
+      @header(u32(app), at).loan
+        == if at == u32(service) { loan } else { (old self).header(u32(app), at).loan }
+    }
+  } else {
+    identical(self, old self)
+  }
 
   known = @service(service)
   @as_app(app, (edit process, edit memory) => process.lend(edit memory, known, address, size))
@@ -418,6 +450,12 @@ pub fn Kernel.start_job(edit self, service: ServiceId) -> Job? {
     command =
       @in_app(app, (edit process, edit memory) => process.begin(edit memory, service)) else continue
 
+    prove @data(u32(app)) == (old self).data(u32(app))
+    prove every other in 0..service_count {
+      @state(u32(app), other) == (old self).state(u32(app), other)
+    }
+
+    prove @changed_only(app, old self)
     life = @life(app)
     edit device = @device(service)
     job = Job { service, app, command, life, number: device.jobs_started }
@@ -438,6 +476,21 @@ pub fn Kernel.enter<ram_size, app_count, service_count, R>(
 ) -> R? {
   claim @changed_only(job.app, old self)
   claim if (old self).is_from_an_ended_life(job) { result is none and identical(self, old self) }
+  claim (result is not none)
+    == ((old self).is_current(job) and not (old self).is_from_an_ended_life(job))
+
+  // Whatever `work` does, it changes no other service's state, and no data that wasn't lent.
+  claim if result is not none {
+    app = u32(job.app)
+    loan = @header(app, u32(job.service)).loan
+    (every other in 0..service_count {
+      other == u32(job.service) or @state(app, other) == (old self).state(app, other)
+    })
+      and @data(app)[..loan.start] == (old self).data(app)[..loan.start]
+      and @data(app)[loan.end..] == (old self).data(app)[loan.end..]
+  } else {
+    identical(self, old self)
+  }
 
   if not @is_running(job) or @is_stale(job) { return none }
   service = Service { id: job.service, state_size: @device(job.service).state_size }
@@ -522,6 +575,16 @@ inline fn Kernel.in_app<ram_size, app_count, service_count, R, E>(
 // The claims above are written in terms of these definitions, which are never compiled.
 
 pub spec fn Kernel.memory(self, app: Int) -> [u8] { @ram[@slots[app].start..@slots[app].end] }
+
+pub spec fn Kernel.data(self, app: Int) -> [u8] {
+  @memory(app)[..@slots[app].process.layout.data_end]
+}
+
+// The state that the service keeps for the app. Before there's a record, that counts as all zeros.
+pub spec fn Kernel.state(self, app: Int, service: Int) -> [u8] {
+  if not @has_record(app, service) { return repeated_byte(0, @devices[service].state_size) }
+  @slots[app].process.layout.state(@memory(app), service)
+}
 
 pub spec fn Kernel.may_access(self, app: Int, address: Int, size: Int) -> Bool {
   @slots.get(app) is some(slot)

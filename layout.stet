@@ -82,7 +82,8 @@ pub fn Layout.is_data(self, address: u32, size: Size) -> Bool { Int(address) + s
 
 // Moves the end of the app's data, or returns false if that would run into the records.
 pub fn Layout.resize_data(edit self, edit memory: [u8], size: u32) -> Bool {
-  claim if (old self).describes(old memory) { @describes(memory) }
+  proved require @describes(memory)
+  claim @describes(memory), @keeps_states(memory, old self, old memory)
 
   if size > @records_start { return false }
 
@@ -113,7 +114,7 @@ pub fn Layout.carve(edit self, edit memory: [u8], service: Service) -> Bool {
   proved require @describes(memory),
     u32(service.id) < @extents.size,
     @extents[u32(service.id)].size == 0
-  claim @describes(memory)
+  claim @describes(memory), @keeps_contents(memory, old self, old memory)
 
   start = @records_start - service.record_size()
   if start < @data_end { return false }
@@ -140,7 +141,7 @@ pub fn Layout.header(self, memory: [u8], service: ServiceId) -> Header {
 
 pub fn Layout.set_header(edit self, edit memory: [u8], service: ServiceId, header: Header) {
   proved require @describes(memory), @has_record(u32(service))
-  claim @describes(memory)
+  claim @describes(memory), @keeps_contents(memory, old self, old memory)
   claim identical(self, Layout { ..old self, headers: @headers })
   claim @headers == (old @headers).with_item_at(u32(service), header)
 
@@ -159,6 +160,14 @@ pub fn Layout.open<R>(
   proved require @describes(memory), @has_record(u32(service.id))
   proved require @extents[u32(service.id)].size == service.record_size()
   claim @describes(memory)
+  claim every other in 0..@extents.size {
+    other == u32(service.id) or @state(memory, other) == @state(old memory, other)
+  }
+
+  spec lent = @headers[u32(service.id)].loan
+  claim every at in 0..@data_end {
+    lent.start <= at < lent.end or memory[at] == (old memory)[at]
+  }
 
   address = @find(memory, service.id) else panic("a job's app has a record")
   loan = @header(memory, service.id).loan
@@ -195,4 +204,42 @@ pub spec fn Layout.record_start(self, service: Int) -> Int {
 
 spec fn Layout.header_bytes(self, memory: [u8], service: Int) -> [u8] {
   memory[@record_start(service)..@record_start(service) + header_size]
+}
+
+// A service's own part of its record. There's none if the app hasn't used that service.
+pub spec fn Layout.state(self, memory: [u8], service: Int) -> [u8] {
+  if not @has_record(service) { return [] }
+  memory[@record_start(service) + header_size..@record_start(service) + @extents[service].size]
+}
+
+pub spec fn Layout.is_divided_as(self, before: Layout) -> Bool {
+  @allotment == before.allotment and @usage() == before.usage() and @extents == before.extents
+}
+
+// Whether the memory is divided as it was, except that this service's record may have been carved.
+pub spec fn Layout.carved_at_most(self, service: Service, before: Layout) -> Bool {
+  @allotment == before.allotment
+    and @data_end == before.data_end
+    and @extents.size == before.extents.size
+    and every at, extent in @extents {
+      extent == before.extents[at]
+        or (at == u32(service.id) and extent.size == service.record_size())
+    }
+}
+
+// Whether each service's state is as it was, or is all zeros if its record is new.
+pub spec fn Layout.keeps_states(self, memory: [u8], before: Layout, memory_before: [u8]) -> Bool {
+  every service in 0..@extents.size {
+    if before.has_record(service) {
+      @has_record(service) and @state(memory, service) == before.state(memory_before, service)
+    } else {
+      @state(memory, service) == repeated_byte(0, @state(memory, service).size)
+    }
+  }
+}
+
+// The same, and whether the app's data is as it was too.
+pub spec fn Layout.keeps_contents(self, memory: [u8], before: Layout, memory_before: [u8]) -> Bool {
+  memory[..@data_end] == memory_before[..before.data_end]
+    and @keeps_states(memory, before, memory_before)
 }

@@ -64,6 +64,7 @@ pub fn Process.restart(edit self, edit memory: [u8]) {
 pub fn Process.resize_data(edit self, edit memory: [u8], size: u32) {
   proved require @is_valid(memory), not @has_crashed
   claim @is_valid(memory)
+  claim if succeeds { @layout.keeps_states(memory, old @layout, old memory) }
 
   if size < @layout.data_end and @has_lent_beyond(memory, size) { fail Refusal.still_lent }
   if not @layout.resize_data(edit memory, size) { fail Refusal.out_of_memory }
@@ -91,6 +92,7 @@ pub fn Process.load(edit self, edit memory: [u8], address: u32, edit into: [u8])
 pub fn Process.store(edit self, edit memory: [u8], address: u32, bytes: [u8]) {
   proved require @is_valid(memory)
   claim @is_valid(memory)
+  claim if succeeds { @layout.keeps_states(memory, old @layout, old memory) }
 
   @guard_access(edit memory, address, bytes.size)
   memory[address..Int(address) + bytes.size].copy_from(bytes)
@@ -108,6 +110,17 @@ fn Process.guard_access(edit self, edit memory: [u8], address: u32, size: Size) 
 pub fn Process.lend(edit self, edit memory: [u8], service: Service, address: u32, size: u32) {
   proved require @is_valid(memory), not @has_crashed, @knows(service.id)
   claim @is_valid(memory)
+  claim @layout.keeps_contents(memory, old @layout, old memory)
+  claim @layout.carved_at_most(service, old @layout)
+  claim if succeeds {
+    @set_only(
+      service.id,
+      Header { ..(old self).header(service.id), loan: @header(service.id).loan },
+      old self,
+    )
+  } else {
+    identical(self, old self) and memory == old memory
+  }
 
   if not @layout.is_data(address, size) { fail Refusal.outside_data }
   header = @layout.header(memory, service.id)
@@ -119,6 +132,26 @@ pub fn Process.lend(edit self, edit memory: [u8], service: Service, address: u32
 pub fn Process.subscribe(edit self, edit memory: [u8], service: Service, handler: u32?) {
   proved require @is_valid(memory), not @has_crashed, @knows(service.id)
   claim @is_valid(memory)
+  claim @layout.keeps_contents(memory, old @layout, old memory)
+  claim @layout.carved_at_most(service, old @layout)
+  claim if succeeds {
+    @set_only(
+      service.id,
+      Header {
+        ..(old self).header(service.id),
+        handler,
+        progress: if handler is none and (old self).is_queued(service.id) {
+          :idle
+        } else {
+          (old self).header(service.id).progress
+        },
+      },
+      old self,
+    )
+  } else {
+    identical(self, old self) and memory == old memory
+  }
+
   claim @queue
     == if handler is none {
       (old @queue).filter(it => it.service != service.id)
@@ -134,6 +167,17 @@ pub fn Process.subscribe(edit self, edit memory: [u8], service: Service, handler
 pub fn Process.request(edit self, edit memory: [u8], service: Service, command: Command) {
   proved require @is_valid(memory), not @has_crashed, @knows(service.id)
   claim @is_valid(memory)
+  claim @layout.keeps_contents(memory, old @layout, old memory)
+  claim @layout.carved_at_most(service, old @layout)
+  claim if succeeds {
+    @set_only(
+      service.id,
+      Header { ..(old self).header(service.id), progress: :waiting(command) },
+      old self,
+    )
+  } else {
+    identical(self, old self) and memory == old memory
+  }
 
   header = @layout.header(memory, service.id)
   if header.progress is not :idle { fail Refusal.busy }
@@ -145,6 +189,8 @@ pub fn Process.request(edit self, edit memory: [u8], service: Service, command: 
 fn Process.save(edit self, edit memory: [u8], service: Service, header: Header) {
   proved require @layout.describes(memory), @knows(service.id)
   claim @layout.describes(memory)
+  claim @layout.keeps_contents(memory, old @layout, old memory)
+  claim @layout.carved_at_most(service, old @layout)
   claim if succeeds {
     @layout.headers == (old @layout).headers.with_item_at(u32(service.id), header)
   } else {
@@ -171,6 +217,7 @@ fn Process.save(edit self, edit memory: [u8], service: Service, header: Header) 
 pub fn Process.begin(edit self, edit memory: [u8], service: ServiceId) -> Command? {
   proved require @is_valid(memory), @knows(service)
   claim @is_valid(memory)
+  claim @layout.keeps_contents(memory, old @layout, old memory)
   claim (result is not none) == ((old self).header(service).progress is :waiting(_))
   claim if result is some(command) {
     before = (old self).header(service)
@@ -181,7 +228,7 @@ pub fn Process.begin(edit self, edit memory: [u8], service: ServiceId) -> Comman
     identical(self, old self) and memory == old memory
   }
 
-  claim @layout.extents == (old @layout).extents and @layout.usage() == (old @layout).usage()
+  claim @layout.is_divided_as(old @layout)
 
   :waiting(command) = @layout.header(memory, service).progress else return none
   @set_progress(edit memory, service, :running)
@@ -193,6 +240,8 @@ pub fn Process.begin(edit self, edit memory: [u8], service: ServiceId) -> Comman
 pub fn Process.finish(edit self, edit memory: [u8], service: ServiceId, value: u32) -> Bool {
   proved require @is_valid(memory), @knows(service), @header(service).progress is :running
   claim @is_valid(memory)
+  claim @layout.keeps_contents(memory, old @layout, old memory)
+  claim @layout.is_divided_as(old @layout)
   claim @queue == if result { old @queue + [Completion { service, value }] } else { old @queue }
   claim @set_only(
     service,
@@ -220,6 +269,8 @@ pub fn Process.finish(edit self, edit memory: [u8], service: ServiceId, value: u
 pub fn Process.next_callback(edit self, edit memory: [u8]) -> Callback? {
   proved require @is_valid(memory)
   claim @is_valid(memory)
+  claim @layout.keeps_contents(memory, old @layout, old memory)
+  claim @layout.is_divided_as(old @layout)
   claim (result is none) == (old @queue).is_empty()
   claim if result is some(callback) {
     old @queue == [Completion { service: callback.service, value: callback.value }] + @queue
@@ -236,6 +287,8 @@ pub fn Process.next_callback(edit self, edit memory: [u8]) -> Callback? {
 fn Process.unqueue(edit self, edit memory: [u8], service: ServiceId) {
   proved require @layout.describes(memory), @has_ring(), @knows(service), @is_queued(service)
   claim @layout.describes(memory), @has_ring()
+  claim @layout.keeps_contents(memory, old @layout, old memory)
+  claim @layout.is_divided_as(old @layout)
   claim @queue == (old @queue).without((old self).place_in_queue(service))
   claim @set_only(service, Header { ..(old self).header(service), progress: :idle }, old self)
 

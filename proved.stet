@@ -206,3 +206,28 @@ pub fn is_served_in_turn(
 
   true
 }
+
+// What a driver is passed, or what it leaves there.
+pub data Opened { state: List<u8>, buffer: List<u8> }
+
+// A driver is passed exactly its own state and the bytes that it was lent, and what it writes to
+// them is what's kept.
+pub fn opens_only_its_own(edit board: Board, job: Job, before: Opened, after: Opened) -> Bool {
+  proved require board.is_current(job) and not board.is_from_an_ended_life(job)
+  proved require before.is_for(job, board)
+  proved require after.state.size == before.state.size and after.buffer.size == before.buffer.size
+  claim result and after.is_for(job, board)
+
+  board.enter(job, (edit state, edit buffer) => {
+    if state != before.state or buffer != before.buffer { return false }
+    state.copy_from(after.state)
+    buffer.copy_from(after.buffer)
+    true
+  }) else false
+}
+
+spec fn Opened.is_for(self, job: Job, board: Board) -> Bool {
+  loan = board.header(u32(job.app), u32(job.service)).loan
+  @state == board.state(u32(job.app), u32(job.service))
+    and @buffer == board.data(u32(job.app))[loan.start..loan.end]
+}
