@@ -4,7 +4,7 @@
 pub module
 
 import ./layout { Extent, Layout, Service }
-import ./process { Completion, Process }
+import ./process { Completion, Process, count_up }
 import ./record { Header, Loan }
 
 pub type Callback = process.Callback
@@ -459,7 +459,7 @@ pub fn Kernel.start_job(edit self, service: ServiceId) -> Job? {
     life = @life(app)
     edit device = @device(service)
     job = Job { service, app, command, life, number: device.jobs_started }
-    device = Device { ..device, job, jobs_started: job.number + 1, next_turn: turn }
+    device = Device { ..device, job, jobs_started: count_up(job.number), next_turn: turn }
     return job
   }
 

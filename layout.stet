@@ -159,12 +159,13 @@ pub fn Layout.open<R>(
 ) -> R {
   proved require @describes(memory), @has_record(u32(service.id))
   proved require @extents[u32(service.id)].size == service.record_size()
+  spec lent = @headers[u32(service.id)].loan
+  proved require lent.start <= lent.end <= @data_end
   claim @describes(memory)
   claim every other in 0..@extents.size {
     other == u32(service.id) or @state(memory, other) == @state(old memory, other)
   }
 
-  spec lent = @headers[u32(service.id)].loan
   claim every at in 0..@data_end {
     lent.start <= at < lent.end or memory[at] == (old memory)[at]
   }

@@ -45,6 +45,7 @@ pub fn Process.new(layout: Layout) -> Process { Process { layout } }
 // they go when those do, and there's nothing to find or to free elsewhere.
 pub fn Process.crash(edit self, edit memory: [u8]) {
   proved require memory.size == @layout.allotment
+  claim never panics
   claim @is_valid(memory)
 
   @layout.clear(edit memory)
@@ -58,11 +59,17 @@ pub fn Process.restart(edit self, edit memory: [u8]) {
 
   @crash(edit memory)
   @has_crashed = false
-  @life += 1
+  @life = count_up(@life)
 }
+
+// Adds one to a count of lives or jobs, which would take 292 years to fill at one a nanosecond.
+pub fn count_up(count: Int) -> Int { count.checked_add(1) else count_is_full() }
+
+fn count_is_full() -> never { panic("there have been 2^63 restarts or jobs") }
 
 pub fn Process.resize_data(edit self, edit memory: [u8], size: u32) {
   proved require @is_valid(memory), not @has_crashed
+  claim never panics
   claim @is_valid(memory)
   claim if succeeds { @layout.keeps_states(memory, old @layout, old memory) }
 
@@ -72,6 +79,7 @@ pub fn Process.resize_data(edit self, edit memory: [u8], size: u32) {
 
 fn Process.has_lent_beyond(self, memory: [u8], address: u32) -> Bool {
   proved require @layout.describes(memory)
+  claim never panics
   claim result == any header in @layout.headers { header.loan.end > address }
 
   for service in 0..@layout.service_count() {
@@ -83,6 +91,7 @@ fn Process.has_lent_beyond(self, memory: [u8], address: u32) -> Bool {
 
 pub fn Process.load(edit self, edit memory: [u8], address: u32, edit into: [u8]) {
   proved require @is_valid(memory)
+  claim never panics
   claim @is_valid(memory)
 
   @guard_access(edit memory, address, into.size)
@@ -91,6 +100,7 @@ pub fn Process.load(edit self, edit memory: [u8], address: u32, edit into: [u8])
 
 pub fn Process.store(edit self, edit memory: [u8], address: u32, bytes: [u8]) {
   proved require @is_valid(memory)
+  claim never panics
   claim @is_valid(memory)
   claim if succeeds { @layout.keeps_states(memory, old @layout, old memory) }
 
@@ -109,6 +119,7 @@ fn Process.guard_access(edit self, edit memory: [u8], address: u32, size: Size) 
 
 pub fn Process.lend(edit self, edit memory: [u8], service: Service, address: u32, size: u32) {
   proved require @is_valid(memory), not @has_crashed, @knows(service.id)
+  claim never panics
   claim @is_valid(memory)
   claim @layout.keeps_contents(memory, old @layout, old memory)
   claim @layout.carved_at_most(service, old @layout)
@@ -131,6 +142,7 @@ pub fn Process.lend(edit self, edit memory: [u8], service: Service, address: u32
 
 pub fn Process.subscribe(edit self, edit memory: [u8], service: Service, handler: u32?) {
   proved require @is_valid(memory), not @has_crashed, @knows(service.id)
+  claim never panics
   claim @is_valid(memory)
   claim @layout.keeps_contents(memory, old @layout, old memory)
   claim @layout.carved_at_most(service, old @layout)
@@ -166,6 +178,7 @@ pub fn Process.subscribe(edit self, edit memory: [u8], service: Service, handler
 
 pub fn Process.request(edit self, edit memory: [u8], service: Service, command: Command) {
   proved require @is_valid(memory), not @has_crashed, @knows(service.id)
+  claim never panics
   claim @is_valid(memory)
   claim @layout.keeps_contents(memory, old @layout, old memory)
   claim @layout.carved_at_most(service, old @layout)
@@ -188,6 +201,7 @@ pub fn Process.request(edit self, edit memory: [u8], service: Service, command: 
 // call does this after its other checks, so that a refusal costs the app nothing.
 fn Process.save(edit self, edit memory: [u8], service: Service, header: Header) {
   proved require @layout.describes(memory), @knows(service.id)
+  claim never panics
   claim @layout.describes(memory)
   claim @layout.keeps_contents(memory, old @layout, old memory)
   claim @layout.carved_at_most(service, old @layout)
@@ -216,6 +230,7 @@ fn Process.save(edit self, edit memory: [u8], service: Service, header: Header) 
 // Marks the app's waiting request as running, and returns it.
 pub fn Process.begin(edit self, edit memory: [u8], service: ServiceId) -> Command? {
   proved require @is_valid(memory), @knows(service)
+  claim never panics
   claim @is_valid(memory)
   claim @layout.keeps_contents(memory, old @layout, old memory)
   claim (result is not none) == ((old self).header(service).progress is :waiting(_))
@@ -239,6 +254,7 @@ pub fn Process.begin(edit self, edit memory: [u8], service: ServiceId) -> Comman
 // subscribed.
 pub fn Process.finish(edit self, edit memory: [u8], service: ServiceId, value: u32) -> Bool {
   proved require @is_valid(memory), @knows(service), @header(service).progress is :running
+  claim never panics
   claim @is_valid(memory)
   claim @layout.keeps_contents(memory, old @layout, old memory)
   claim @layout.is_divided_as(old @layout)
@@ -268,6 +284,7 @@ pub fn Process.finish(edit self, edit memory: [u8], service: ServiceId, value: u
 
 pub fn Process.next_callback(edit self, edit memory: [u8]) -> Callback? {
   proved require @is_valid(memory)
+  claim never panics
   claim @is_valid(memory)
   claim @layout.keeps_contents(memory, old @layout, old memory)
   claim @layout.is_divided_as(old @layout)
@@ -286,6 +303,7 @@ pub fn Process.next_callback(edit self, edit memory: [u8]) -> Callback? {
 // Takes a callback out of the queue, which lets the app ask that service again.
 fn Process.unqueue(edit self, edit memory: [u8], service: ServiceId) {
   proved require @layout.describes(memory), @has_ring(), @knows(service), @is_queued(service)
+  claim never panics
   claim @layout.describes(memory), @has_ring()
   claim @layout.keeps_contents(memory, old @layout, old memory)
   claim @layout.is_divided_as(old @layout)
@@ -306,8 +324,11 @@ fn Process.unqueue(edit self, edit memory: [u8], service: ServiceId) {
 // The search starts at the newest callback, so it takes one step for the oldest.
 fn Process.queued_before(self, memory: [u8], service: ServiceId) -> ServiceId {
   proved require @layout.describes(memory), @has_ring(), @knows(service), @is_queued(service)
+  claim never panics
   claim result == @service_before(@place_in_queue(service))
 
+  // The ring has no service twice, so that many steps go all the way round.
+  proof pigeonhole_in_range(@queue, it => Int(u32(it.service)), 0, @layout.headers.size)
   var previous = @newest_callback else panic("a queue that has a callback has a newest one")
   for passed in 0..@layout.service_count() {
     invariant passed <= @place_in_queue(service) and previous == @service_before(passed)

@@ -2,12 +2,14 @@
 // by the package's users. A proof is for one size of kernel at a time, so these use a kiosk's.
 
 import ./kernel { AppId, Command, Job, Kernel, Refusal, ServiceId }
+import ./process
 
 pub type Board = Kernel<32768, 3, 3>
 
 pub fn boot(allotments: [u32; 3], state_sizes: [u32; 3]) -> Board {
   claim never allocates
   claim terminates
+  claim never panics
 
   Board.new(allotments, state_sizes)
 }
@@ -28,7 +30,7 @@ pub type Step =
   | complete(job: Job, value: u32)
 
 // Takes one step, and carries on if it's refused.
-pub fn take_step(edit board: Board, app: AppId, step: Step) {
+pub inline fn take_step(edit board: Board, app: AppId, step: Step) {
   claim never allocates
   claim terminates
   claim every other in 0..3 {
@@ -230,4 +232,28 @@ spec fn Opened.is_for(self, job: Job, board: Board) -> Bool {
   loan = board.header(u32(job.app), u32(job.service)).loan
   @state == board.state(u32(job.app), u32(job.service))
     and @buffer == board.data(u32(job.app))[loan.start..loan.end]
+}
+
+// Nothing that an app asks for can bring the kernel down, in any state. The host and the drivers
+// only have to name apps and services that exist.
+pub fn survives(edit board: Board, app: AppId, step: Step) {
+  proved require u32(app) < 3
+  proved require match step {
+    :start_job(service) => u32(service) < 3
+    :enter(job, _) | :complete(job, _) => u32(job.service) < 3
+    else => true
+  }
+
+  claim never panics except [process.count_is_full]
+
+  take_step(edit board, app, step)
+}
+
+// Nor can a load of any size, or the host's reports.
+pub fn survives_reading(edit board: Board, app: AppId, address: u32, edit into: [u8]) {
+  proved require u32(app) < 3
+  claim never panics
+
+  board.load(app, address, edit into) catch _ {}
+  _ = (board.usage(app), board.life(app), board.has_crashed(app))
 }
