@@ -88,6 +88,7 @@ pub type Kernel<ram_size, app_count, service_count> {
   claim every at, device in @devices {
     if device.job is some(job) {
       u32(job.service) == at
+        and job.number == device.jobs_over()
         and u32(job.app) < app_count
         and job.life <= @slots[u32(job.app)].process.life
         and (@is_from_an_ended_life(job) or @header(u32(job.app), at).progress is :running)
@@ -168,6 +169,11 @@ pub type Kernel<ram_size, app_count, service_count> {
   // A service keeps its job until that's completed.
   claim every pub method except [start_job, complete] { @devices == old @devices }
 
+  // It's then over for good, even if the same app asks for the same thing again.
+  claim every pub method {
+    every at, device in @devices { device.jobs_over() >= (old @devices)[at].jobs_over() }
+  }
+
   // Only starting a job moves a service's line, so an app can't get ahead by restarting.
   claim every device in @devices { device.next_turn < max(app_count, 1) }
   claim every pub method except [start_job] {
@@ -182,7 +188,11 @@ pub fn Kernel.new(
 ) -> Kernel<ram_size, app_count, service_count> fails BootError {
   claim never allocates
   claim if succeeds {
-    every at, slot in result.slots { slot.process.layout.allotment == allotments[at] }
+    (every at, slot in result.slots {
+      slot.process.layout.allotment == allotments[at]
+        and result.has_nothing(at)
+        and not slot.process.has_crashed
+    }) and every at, device in result.devices { device == Device { state_size: state_sizes[at] } }
   }
 
   no_memory = Layout.new(0, 0) else panic("an empty directory always fits")
@@ -195,6 +205,8 @@ pub fn Kernel.new(
         and slot.process.layout.extents == List.filled(service_count, Extent {})
         and slot.process.newest_callback is none
         and slot.process.queue.is_empty()
+        and slot.process.layout.data_end == 0
+        and not slot.process.has_crashed
     }
 
     invariant every i in 0..app {
@@ -236,6 +248,7 @@ pub fn Kernel.life(self, app: AppId) -> Int { @process(app).life }
 // that a service has already started for it still has to be completed.
 pub fn Kernel.crash(edit self, app: AppId) {
   claim @changed_only(app, old self)
+  claim @has_crashed(app) and @life(app) == (old self).life(app) and @has_nothing(u32(app))
 
   @in_app(app, (edit process, edit memory) => process.crash(edit memory))
 }
@@ -450,12 +463,9 @@ pub fn Kernel.start_job(edit self, service: ServiceId) -> Job? {
     command =
       @in_app(app, (edit process, edit memory) => process.begin(edit memory, service)) else continue
 
-    prove @data(u32(app)) == (old self).data(u32(app))
-    prove every other in 0..service_count {
-      @state(u32(app), other) == (old self).state(u32(app), other)
-    }
-
+    // These steps make the proof quicker.
     prove @changed_only(app, old self)
+    prove @has_same_contents(u32(app), old self)
     life = @life(app)
     edit device = @device(service)
     job = Job { service, app, command, life, number: device.jobs_started }
@@ -514,7 +524,7 @@ pub fn Kernel.complete(edit self, job: Job, value: u32) -> Outcome {
 
   // The callback joins the end of the queue. The job is then over, so it can't queue another.
   claim (result is :not_running) == not (old self).is_current(job)
-  claim if result is not :not_running { @devices[u32(job.service)].job is none }
+  claim if result is not :not_running { @devices[u32(job.service)].job is none and @is_over(job) }
   claim every at, device in @devices { at == u32(job.service) or device == (old @devices)[at] }
   claim if result is :not_running {
     identical(self, old self)
@@ -531,9 +541,13 @@ pub fn Kernel.complete(edit self, job: Job, value: u32) -> Outcome {
   if not @is_running(job) { return :not_running }
   @device(job.service).job = none
   if @is_stale(job) { return :stale }
-  @in_app(job.app, (edit process, edit memory) => {
-    if process.finish(edit memory, job.service, value) { Outcome.queued } else { :not_subscribed }
-  })
+  is_queued =
+    @in_app(job.app, (edit process, edit memory) => process.finish(edit memory, job.service, value))
+
+  // These steps make the proof quicker.
+  prove @changed_only(job.app, old self)
+  prove @has_same_contents(u32(job.app), old self)
+  if is_queued { :queued } else { :not_subscribed }
 }
 
 fn Kernel.is_running(self, job: Job) -> Bool { @device(job.service).job == job }
@@ -602,6 +616,12 @@ internal spec fn Kernel.header(self, app: Int, service: Int) -> Header {
 
 // The callbacks that the app has yet to collect, oldest first.
 internal spec fn Kernel.callbacks(self, app: Int) -> [Completion] { @slots[app].process.queue }
+
+pub spec fn Kernel.has_nothing(self, app: Int) -> Bool {
+  @data(app).is_empty()
+    and @callbacks(app).is_empty()
+    and every service in 0..service_count { not @has_record(app, service) }
+}
 
 pub spec fn Kernel.record_size(self, service: Int) -> Int {
   record_header_size + @devices[service].state_size
@@ -692,6 +712,14 @@ pub spec fn Kernel.has_callback(self, app: Int) -> Bool {
 // Whether this is the job that its service has started, and not yet completed.
 pub spec fn Kernel.is_current(self, job: Job) -> Bool { @devices.get(u32(job.service))?.job == job }
 
+pub spec fn Kernel.is_over(self, job: Job) -> Bool {
+  @devices.get(u32(job.service)) is some(device) and job.number < device.jobs_over()
+}
+
+spec fn Device.jobs_over(self) -> Int {
+  if @job is none { @jobs_started } else { @jobs_started - 1 }
+}
+
 pub spec fn Kernel.is_from_an_ended_life(self, job: Job) -> Bool {
   @slots.get(u32(job.app)) is some(slot)
     and (job.life < slot.process.life or slot.process.has_crashed)
@@ -705,6 +733,15 @@ pub spec fn Kernel.lives_on(
 ) -> Bool {
   @slots[app].process.life == before.slots[app].process.life
     and @slots[app].process.has_crashed == before.slots[app].process.has_crashed
+}
+
+spec fn Kernel.has_same_contents(
+  self,
+  app: Int,
+  before: Kernel<ram_size, app_count, service_count>,
+) -> Bool {
+  @data(app) == before.data(app)
+    and every service in 0..service_count { @state(app, service) == before.state(app, service) }
 }
 
 // Whether the app, and every byte of its memory, is as it was.

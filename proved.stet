@@ -209,6 +209,28 @@ pub fn is_served_in_turn(
   true
 }
 
+// A job can't queue a second callback. Whatever happens after it's completed, completing it again
+// does nothing.
+pub fn is_completed_once(
+  edit board: Board,
+  job: Job,
+  first: u32,
+  second: u32,
+  turns: [Turn],
+) -> Bool {
+  proved require board.is_current(job)
+  claim result
+
+  _ = board.complete(job, first)
+  for turn in turns {
+    invariant board.is_over(job)
+
+    take_step(edit board, turn.app, turn.step)
+  }
+
+  board.complete(job, second) is :not_running
+}
+
 // What a driver is passed, or what it leaves there.
 pub data Opened { state: List<u8>, buffer: List<u8> }
 
