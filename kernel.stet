@@ -166,6 +166,17 @@ pub type Kernel<ram_size, app_count, service_count> {
     }
   }
 
+  // Only starting a job sets a request running, so no app is left busy with no job to complete.
+  claim every pub method except [start_job] {
+    every app in 0..@slots.size {
+      every service in 0..@devices.size {
+        if @header(app, service).progress is :running {
+          (old self).header(app, service).progress is :running
+        }
+      }
+    }
+  }
+
   // A service keeps its job until that's completed.
   claim every pub method except [start_job, complete] { @devices == old @devices }
 
@@ -521,6 +532,8 @@ pub fn Kernel.complete(edit self, job: Job, value: u32) -> Outcome {
   } else {
     @has_callback(u32(job.app)) == (old self).has_callback(u32(job.app))
   }
+
+  claim if result is :not_subscribed { @can_request(u32(job.app), u32(job.service)) }
 
   // The callback joins the end of the queue. The job is then over, so it can't queue another.
   claim (result is :not_running) == not (old self).is_current(job)

@@ -259,6 +259,7 @@ pub fn Process.finish(edit self, edit memory: [u8], service: ServiceId, value: u
   claim @layout.keeps_contents(memory, old @layout, old memory)
   claim @layout.is_divided_as(old @layout)
   claim @queue == if result { old @queue + [Completion { service, value }] } else { old @queue }
+  claim if result { @is_queued(service) } else { @header(service).progress is :idle }
   claim @set_only(
     service,
     Header { ..(old self).header(service), progress: @header(service).progress },
