@@ -220,6 +220,7 @@ pub fn Kernel.new(
         and not slot.process.has_crashed
     }
 
+    // Each app's memory starts after the last one's, so none overlap.
     invariant every i in 0..app {
       every j in 0..i { slots[j].end <= slots[i].start }
     }

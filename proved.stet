@@ -35,7 +35,9 @@ pub inline fn take_step(edit board: Board, app: AppId, step: Step) {
   claim terminates
   claim every other in 0..3 {
     if not (Turn { app, step }).is_about(AppId(u32(other))) {
-      board.has_same_means(other, old board)
+      board.has_same_means(other, old board) and every service in 0..3 {
+        if (old board).can_request(other, service) { board.can_request(other, service) }
+      }
     }
   }
 
