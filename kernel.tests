@@ -359,3 +359,17 @@ test "a large record's state is all zeros, whatever the app left there" {
   job = try kernel.start_job(meter)
   expect kernel.enter(job, (edit state, edit _) => state.count(byte => byte == 0)) == state_size
 }
+
+test "a driver isn't called for a job that's over, or whose app has gone" {
+  var kernel = boot(), was_called = false
+  kernel.request(metering, meter, ping)
+  job = try kernel.start_job(meter)
+  match each(0..3) {
+    0 => _ = kernel.complete(job, 0)
+    1 => kernel.crash(metering)
+    else => kernel.restart(metering)
+  }
+
+  expect kernel.enter(job, (edit _, edit _) => replace(edit was_called, true)) is none
+  expect not was_called
+}

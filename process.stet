@@ -63,9 +63,13 @@ pub fn Process.restart(edit self, edit memory: [u8]) {
 }
 
 // Adds one to a count of lives or jobs, which would take 292 years to fill at one a nanosecond.
-pub fn count_up(count: Int) -> Int { count.checked_add(1) else count_is_full() }
+pub fn count_up(count: Int) -> Int { count.checked_add(1) else count_is_full(count) }
 
-fn count_is_full() -> never { panic("there have been 2^63 restarts or jobs") }
+fn count_is_full(_count: Int) -> never {
+  proved require _count == Int.max_value()
+
+  panic("there have been 2^63 restarts or jobs")
+}
 
 pub fn Process.resize_data(edit self, edit memory: [u8], size: u32) {
   proved require @is_valid(memory), not @has_crashed
