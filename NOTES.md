@@ -23,6 +23,8 @@
 - An app starts each life with no data. New data and new service state are all zeros.
 - A record stays until its app crashes or restarts. Unsubscribing or taking a buffer back doesn't
   free one, and never carves one.
+- If a call could be refused for several reasons, it gets the first of `no_such_service`, `crashed`,
+  `outside_data`, `busy`, `still_lent` and `out_of_memory`.
 - A refused call changes nothing, except that a `load` or `store` outside the app's data crashes it.
   A `lend` outside its data is only refused.
 - An app has one request and one loan at a time on each service. It's `busy` until the job is

@@ -90,31 +90,49 @@ its callback, and restarting one of the kiosk's apps and filling its memory take
 ## What's proved
 
 A proof is for one size of kernel. These are for the kiosk's 32 KB, three apps and three services,
-with any allotments and state sizes. `enter` is proved for the drivers in this folder.
+with any allotments and state sizes. The claims are in kernel.stet, and those about whole runs are
+in proved.stet.
 
 - **One app running out of memory never makes another's request fail.** A request is accepted exactly
   when the app hasn't crashed, isn't already busy with that service, and has its record or the room
-  for one. Nothing that other apps do can turn that into a refusal, and no call changes a byte of
-  any app's memory but the one that it's for.
+  for one. Nothing that other apps do can turn that into a refusal, or change the answer that
+  `lend`, `subscribe` or `resize_data` gives. No call changes a byte of any app's memory but the one
+  that it's for.
 - **A completion meant for an earlier life is never delivered.** Such a job can't be entered, and
   completing it changes no app. A restarted app has no records, and no callback until a job from a
   later life is completed.
 - **Data, free space and records always total the allotment.** The records are exactly the directory
   and one record for each service that has one, with no gap or overlap.
-- An app's `load` and `store` work exactly when they're inside its data and it hasn't crashed.
-- A free service starts a job if any app is waiting. Each other waiting app then moves up the line,
-  and the one that was served goes to the back.
-- No call allocates, and every call ends.
+- **An app touches only its own data, and a service only its state and its buffer.** `load` and
+  `store` work exactly when they're inside the app's data and it hasn't crashed. A driver is passed
+  exactly its own state and the bytes that were last lent to it, what it writes there is kept, and
+  it changes no other data or state. New data and new service state are all zeros, and stay as they
+  are until they're written or given up.
+- **A waiting app is served before any other is served twice.** Unless the app crashes or restarts,
+  its request waits through every other call, and its job has the command that it asked for. A free
+  service starts a job if any app is waiting.
+- **Callbacks come once each, in the order that the jobs finished.** Completing a subscribed app's
+  job adds its value to the end of that app's queue, and completing it again does nothing.
+  `next_callback` takes the oldest, with the app's latest handler. Only unsubscribing, a crash or a
+  restart drops one.
+- **Nothing that an app asks for makes the kernel panic.** No call allocates, and every call ends.
+
+### Where the proofs stop
+
+- `enter` is proved for the drivers in this folder. A panic in a driver's own code stops the kernel,
+  and no proof here rules that out, even for the demo's drivers.
+- The kernel does panic if the host names an app, or a driver a service, that doesn't exist. It also
+  would after 2^63 restarts of one app or jobs on one service.
+- The host has to say truly which app is calling, and the drivers have to start and complete jobs.
 
 ## What's only tested
 
-These are compared with a plain model of the kernel, on generated calls and on long, busy runs.
+- Other sizes of kernel. It's compared with a plain model on generated calls and on long, busy runs,
+  with apps of 48 to 150,000 bytes and service states of up to 66,000. Examples try no apps, no
+  services and a thousand services.
+- Which refusal a `request`, `load` or `store` gets, and when `Kernel.new` fails.
+- That `enter` doesn't call the driver when it returns none.
+- The demo, whose scripts are compared with their saved output.
 
-- Callbacks arrive once each, in order, with the right handler and value, and a job has the command
-  that was asked for.
-- A driver gets just its own state and the lent buffer. That the buffer is inside the app's data is
-  also checked on every `enter`.
-- When `lend`, `subscribe` and `resize_data` are refused, what they and `crash` do, and that new
-  memory is all zeros.
-- Nothing that an app passes makes the kernel panic. It does panic if the host names an app, or a
-  driver a service, that doesn't exist.
+At run time, every index is still checked unless the compiler has proved it safe, and the kernel
+panics if it finds a header or a queue that it couldn't have written.
