@@ -1,0 +1,29 @@
+import kernel { Command }
+
+const metering = App.metering.id()
+
+// Has the device do one job for the metering app, and returns the callback's value.
+fn Kiosk.serve(edit self, device: Device, argument: u32) -> u32? {
+  @kernel.subscribe(metering, device.id(), 1)
+  @kernel.request(metering, device.id(), Command { operation: 0, argument })
+  _ = try @start(device)
+  _ = try @finish(device)
+  @kernel.next_callback(metering)?.value
+}
+
+// An app can get to any total by pouring, but the largest take 2^32 pours.
+fn kiosk_that_has_poured(total: u64) -> Kiosk {
+  var kiosk = Kiosk.new()
+  kiosk.kernel.request(metering, Device.valve.id(), Command { operation: 0 })
+  job = kiosk.kernel.start_job(Device.valve.id()) else panic("the valve is idle")
+  _ = kiosk.kernel.enter(job, (edit state, edit _) => state.store_le64(0, total))
+  _ = kiosk.kernel.complete(job, 0)
+  kiosk
+}
+
+test "the valve refuses a pour that its total has no room for" {
+  var kiosk = kiosk_that_has_poured(u64.max_value() - 10)
+  expect kiosk.serve(:valve, 11) == 0
+  expect kiosk.serve(:valve, 10) == 10
+  expect kiosk.serve(:valve, 1) == 0
+}
