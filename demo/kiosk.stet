@@ -1,6 +1,6 @@
 // A water kiosk's controller: its apps, its devices and their drivers.
 
-import kernel { AppId, Job, Kernel, Outcome, ServiceId }
+import kernel { AppId, Command, Job, Kernel, Outcome, ServiceId }
 
 pub table App | allotment: u32 {
   metering    | 8192
@@ -41,11 +41,10 @@ pub data Finished { app: App, report: Text?, outcome: Outcome }
 // Handles the device's interrupt. It returns none if the device had no job.
 pub fn Kiosk.finish(edit self, device: Device) -> Finished? {
   job = try @jobs[Int(device)].take()
-  done = @kernel.enter(job, (edit state, edit buffer) => match device {
-    :valve => pour(edit state, job.command.argument)
-    :screen => show(edit state, buffer)
-    :reader => charge(edit state, edit buffer, job.command.argument)
-  })
+  done = @kernel.enter(
+    job,
+    (edit state, edit buffer) => device.drive(edit state, edit buffer, job.command),
+  )
 
   // A job has to be completed even if its app has gone, or the device would stay busy.
   outcome = @kernel.complete(job, done?.value else 0)
@@ -54,6 +53,18 @@ pub fn Kiosk.finish(edit self, device: Device) -> Finished? {
 
 // `value` is for the app's callback.
 data Done { value: u32, report: Text }
+
+// A driver's panic would stop every app, so none may panic, whatever an app asks for or has lent.
+fn Device.drive(self, edit state: [u8], edit buffer: [u8], command: Command) -> Done {
+  require state.size == @state_size
+  claim never panics except [count_is_full]
+
+  match self {
+    :valve => pour(edit state, command.argument)
+    :screen => show(edit state, buffer)
+    :reader => charge(edit state, edit buffer, command.argument)
+  }
+}
 
 fn pour(edit state: [u8], milliliters: u32) -> Done {
   total = state.load_le64(0) + milliliters
@@ -70,12 +81,20 @@ fn show(edit state: [u8], buffer: [u8]) -> Done {
 
 // Writes as much of a receipt as the buffer can hold. The callback's value is its size.
 fn charge(edit state: [u8], edit buffer: [u8], cents: u32) -> Done {
-  count = state.load_le64(0) + 1
+  earlier = state.load_le64(0)
+  count = earlier.checked_add(1) else count_is_full(earlier)
   state.store_le64(0, count)
   receipt = "#{count} paid {cents}"
   size = min(receipt.size, buffer.size)
   buffer[..size].copy_from(receipt.bytes[..size])
   Done { value: u32(size), report: "charged {cents} cents" }
+}
+
+// At one charge a nanosecond, this would take 584 years.
+fn count_is_full(_count: u64) -> never {
+  proved require _count == u64.max_value()
+
+  panic("an app has made 2^64 charges")
 }
 
 // Shows bytes as text, with a dot for each one that isn't printable.

@@ -1,5 +1,3 @@
-import kernel { Command }
-
 const metering = App.metering.id()
 
 // Has the device do one job for the metering app, and returns the callback's value.
