@@ -37,3 +37,4 @@
 - A service runs one job at a time, and takes the apps in the order of their ids, going round.
 - Completing a job a second time does nothing.
 - A crashed app stays down until the host restarts it.
+- In the demo, the valve pours nothing, and answers 0, if the app's total would pass 2^64 - 1 ml.

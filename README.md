@@ -120,7 +120,8 @@ in proved.stet.
 ### Where the proofs stop
 
 - `enter` is proved for the drivers in this folder. A panic in a driver's own code stops the kernel,
-  and no proof here rules that out, even for the demo's drivers.
+  and an app chooses a driver's command and buffer, so give yours a `claim never panics`. The demo's
+  are proved not to panic, short of an app's 2^64th charge.
 - The kernel does panic if the host names an app, or a driver a service, that doesn't exist. It also
   would after 2^63 restarts of one app or jobs on one service.
 - The host has to say truly which app is calling, and the drivers have to start and complete jobs.

@@ -66,8 +66,11 @@ fn Device.drive(self, edit state: [u8], edit buffer: [u8], command: Command) -> 
   }
 }
 
+// The callback's value is how much was poured. Water that can't be counted isn't poured.
 fn pour(edit state: [u8], milliliters: u32) -> Done {
-  total = state.load_le64(0) + milliliters
+  total = state.load_le64(0).checked_add(milliliters)
+    else return Done { value: 0, report: "poured nothing, since the total is full" }
+
   state.store_le64(0, total)
   Done { value: milliliters, report: "poured {milliliters} ml, {total} ml in all" }
 }
