@@ -25,3 +25,19 @@ test "the valve refuses a pour that its total has no room for" {
   expect kiosk.serve(:valve, 10) == 10
   expect kiosk.serve(:valve, 1) == 0
 }
+
+// Charges once, with a buffer of that many dots. It returns the callback's value and the buffer.
+fn receipt_for(cents: u32, buffer_size: u32) -> (u32, Text)? {
+  var kiosk = Kiosk.new(), buffer = List.filled(buffer_size, u8('.'))
+  kiosk.kernel.resize_data(metering, buffer_size)
+  kiosk.kernel.store(metering, 0, buffer)
+  kiosk.kernel.lend(metering, Device.reader.id(), 0, buffer_size)
+  value = try kiosk.serve(:reader, cents)
+  kiosk.kernel.load(metering, 0, edit buffer)
+  (value, try buffer.into_text())
+}
+
+test "a charge of 5000 doesn't get a receipt for 50" {
+  expect receipt_for(5000, 10) == (0, "..........")
+  expect receipt_for(5000, 12) == (12, "#1 paid 5000")
+}
