@@ -41,3 +41,14 @@ test "a charge of 5000 doesn't get a receipt for 50" {
   expect receipt_for(5000, 10) == (0, "..........")
   expect receipt_for(5000, 12) == (12, "#1 paid 5000")
 }
+
+test "a receipt has the amount that was charged, and is left out only if it can't fit" (
+  cents: u32,
+) {
+  whole = "#1 paid {cents}"
+  for buffer_size in 0..20 {
+    (size, buffer) = try receipt_for(cents, u32(buffer_size))
+    expect buffer[..size] == if whole.size <= buffer_size { whole } else { "" }
+    expect buffer[size..] == ".".repeat(buffer_size - size)
+  }
+}
