@@ -38,3 +38,4 @@
 - Completing a job a second time does nothing.
 - A crashed app stays down until the host restarts it.
 - In the demo, the valve pours nothing, and answers 0, if the app's total would pass 2^64 - 1 ml.
+- Its reader still charges if the receipt doesn't fit the lent buffer, but writes none, and answers 0.

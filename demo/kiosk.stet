@@ -82,13 +82,14 @@ fn show(edit state: [u8], buffer: [u8]) -> Done {
   Done { value: u32(message.size), report: "showed {quoted(message)}" }
 }
 
-// Writes as much of a receipt as the buffer can hold. The callback's value is its size.
+// The callback's value is the receipt's size, or 0 if it doesn't fit the buffer. Part of a receipt
+// could pass for a smaller charge's.
 fn charge(edit state: [u8], edit buffer: [u8], cents: u32) -> Done {
   earlier = state.load_le64(0)
   count = earlier.checked_add(1) else count_is_full(earlier)
   state.store_le64(0, count)
   receipt = "#{count} paid {cents}"
-  size = min(receipt.size, buffer.size)
+  size = if receipt.size <= buffer.size { receipt.size } else { 0 }
   buffer[..size].copy_from(receipt.bytes[..size])
   Done { value: u32(size), report: "charged {cents} cents" }
 }
