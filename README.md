@@ -115,6 +115,7 @@ in proved.stet.
   job adds its value to the end of that app's queue, and completing it again does nothing.
   `next_callback` takes the oldest, with the app's latest handler. Only unsubscribing, a crash or a
   restart drops one.
+- **A refusal gives the true reason.** If there are several, it's the first in NOTES.md's order.
 - **`Kernel.new` succeeds exactly when** the allotments fit the RAM and each can hold its directory.
 - **Nothing that an app asks for makes the kernel panic.** No call allocates, and every call ends.
 
@@ -132,7 +133,6 @@ in proved.stet.
 - Other sizes of kernel. It's compared with a plain model on generated calls and on long, busy runs,
   with apps of 48 to 150,000 bytes and service states of up to 66,000. Examples try no apps, no
   services and a thousand services.
-- Which refusal a `request`, `load` or `store` gets.
 - That `enter` doesn't call the driver when it returns none.
 - The demo, whose scripts are compared with their saved output.
 

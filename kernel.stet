@@ -306,6 +306,8 @@ pub fn Kernel.load(edit self, app: AppId, address: u32, edit into: [u8]) fails R
     @has_crashed(app) and into == old into
   }
 
+  claim if fails refusal { @refused_access(app, refusal, old self) }
+
   @as_app(app, (edit process, edit memory) => process.load(edit memory, address, edit into))
 }
 
@@ -320,6 +322,8 @@ pub fn Kernel.store(edit self, app: AppId, address: u32, bytes: [u8]) fails Refu
   } else {
     @has_crashed(app)
   }
+
+  claim if fails refusal { @refused_access(app, refusal, old self) }
 
   @as_app(app, (edit process, edit memory) => process.store(edit memory, address, bytes))
 }
@@ -382,6 +386,12 @@ pub fn Kernel.subscribe(edit self, app: AppId, service: ServiceId, handler: u32?
 pub fn Kernel.request(edit self, app: AppId, service: ServiceId, command: Command) fails Refusal {
   claim @changed_only(app, old self)
   claim if u32(app) < app_count { succeeds == (old self).can_request(u32(app), u32(service)) }
+  claim if (old self).request_refusal(u32(app), u32(service)) is some(why) {
+    fails refusal and refusal == why
+  } else {
+    succeeds
+  }
+
   claim if succeeds { @is_waiting(u32(app), u32(service)) } else { identical(self, old self) }
   claim if succeeds {
     every at in 0..service_count {
@@ -689,6 +699,14 @@ pub spec fn Kernel.subscribe_refusal(self, app: Int, service: Int, handler: u32?
   if handler is not none and not @has_room(app, service) { :out_of_memory } else { none }
 }
 
+pub spec fn Kernel.request_refusal(self, app: Int, service: Int) -> Refusal? {
+  if service >= service_count { return :no_such_service }
+  process = try @slots.get(app)?.process
+  if process.has_crashed { return :crashed }
+  if @header(app, service).progress is not :idle { return :busy }
+  if not @has_room(app, service) { :out_of_memory } else { none }
+}
+
 // Whether all that those refusals depend on is as it was.
 pub spec fn Kernel.has_same_means(
   self,
@@ -703,6 +721,22 @@ pub spec fn Kernel.has_same_means(
         and now.loan == was.loan
         and (now.progress is :waiting(_) | :running) == (was.progress is :waiting(_) | :running)
     }
+}
+
+// Whether a load or a store gave the right refusal. It doesn't start a new life, and if the app had
+// already crashed, it changes nothing.
+pub spec fn Kernel.refused_access(
+  self,
+  app: AppId,
+  refusal: Refusal,
+  before: Kernel<ram_size, app_count, service_count>,
+) -> Bool {
+  if before.slots[u32(app)].process.has_crashed {
+    refusal is :crashed and identical(self, before)
+  } else {
+    refusal is :outside_data
+      and @slots[u32(app)].process.life == before.slots[u32(app)].process.life
+  }
 }
 
 // Whether the app has its record for the service, or the free space for one.
