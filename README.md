@@ -106,8 +106,8 @@ in proved.stet.
 - **An app touches only its own data, and a service only its state and its buffer.** `load` and
   `store` work exactly when they're inside the app's data and it hasn't crashed. A driver is passed
   exactly its own state and the bytes that were last lent to it, what it writes there is kept, and
-  it changes no other data or state. New data and new service state are all zeros, and stay as they
-  are until they're written or given up.
+  it changes no other data or state. `enter` runs it once, or not at all if it returns none. New data
+  and new service state are all zeros, and stay as they are until they're written or given up.
 - **A waiting app is served before any other is served twice.** Unless the app crashes or restarts,
   its request waits through every other call, and its job has the command that it asked for. A free
   service starts a job if any app is waiting.
@@ -133,7 +133,6 @@ in proved.stet.
 - Other sizes of kernel. It's compared with a plain model on generated calls and on long, busy runs,
   with apps of 48 to 150,000 bytes and service states of up to 66,000. Examples try no apps, no
   services and a thousand services.
-- That `enter` doesn't call the driver when it returns none.
 - The demo, whose scripts are compared with their saved output.
 
 At run time, every index is still checked unless the compiler has proved it safe, and the kernel

@@ -258,6 +258,25 @@ spec fn Opened.is_for(self, job: Job, board: Board) -> Bool {
     and @buffer == board.data(u32(job.app))[loan.start..loan.end]
 }
 
+// A driver runs once each time that its job is entered, and never for a job that's over or whose
+// app has gone. A second run could pour or charge twice.
+pub fn calls_its_driver_once(edit board: Board, job: Job) -> Int {
+  claim result
+    == if (old board).is_current(job) and not (old board).is_from_an_ended_life(job) {
+      1
+    } else {
+      0
+    }
+
+  var calls = 0
+  _ = board.enter(job, (edit _, edit _) => {
+    calls += 1
+    calls
+  })
+
+  calls
+}
+
 // Nothing that an app asks for can bring the kernel down, in any state. The host and the drivers
 // only have to name apps and services that exist.
 pub fn survives(edit board: Board, app: AppId, step: Step) {
