@@ -102,7 +102,8 @@ in proved.stet.
   completing it changes no app. A restarted app has no records, and no callback until a job from a
   later life is completed.
 - **Data, free space and records always total the allotment.** The records are exactly the directory
-  and one record for each service that has one, with no gap or overlap.
+  and one record for each service that the app has used in this life, with no gap or overlap. To use
+  one is to have a request, a subscription or a loan of some bytes accepted.
 - **An app touches only its own data, and a service only its state and its buffer.** `load` and
   `store` work exactly when they're inside the app's data and it hasn't crashed. A driver is passed
   exactly its own state and the bytes that were last lent to it, what it writes there is kept, and

@@ -157,6 +157,17 @@ pub type Kernel<ram_size, app_count, service_count> {
     }
   }
 
+  // A record lasts for the app's life. These three calls say when they carve one.
+  claim every pub method except [lend, subscribe, request] {
+    every app in 0..@slots.size {
+      every service in 0..@devices.size {
+        if @lives_on(app, old self) {
+          @has_record(app, service) == (old self).has_record(app, service)
+        }
+      }
+    }
+  }
+
   // A request waits, with its command, until it's started. Those two calls say what they change.
   claim every pub method except [request, start_job] {
     every app in 0..@slots.size {
@@ -339,6 +350,7 @@ pub fn Kernel.lend(edit self, app: AppId, service: ServiceId, address: u32, size
     succeeds
   }
 
+  claim if succeeds { @carved_if(size > 0, u32(app), u32(service), old self) }
   claim if succeeds {
     loan = if size == 0 { Loan {} } else { Loan { start: address, end: address + size } }
     every at in 0..service_count {
@@ -361,6 +373,10 @@ pub fn Kernel.subscribe(edit self, app: AppId, service: ServiceId, handler: u32?
     fails refusal and refusal == why
   } else {
     succeeds
+  }
+
+  claim if succeeds {
+    @carved_if(handler is not none, u32(app), u32(service), old self)
   }
 
   claim if succeeds {
@@ -392,6 +408,7 @@ pub fn Kernel.request(edit self, app: AppId, service: ServiceId, command: Comman
     succeeds
   }
 
+  claim if succeeds { @carved_if(true, u32(app), u32(service), old self) }
   claim if succeeds { @is_waiting(u32(app), u32(service)) } else { identical(self, old self) }
   claim if succeeds {
     every at in 0..service_count {
@@ -638,6 +655,19 @@ pub spec fn Kernel.may_access(self, app: Int, address: Int, size: Int) -> Bool {
 
 pub spec fn Kernel.has_record(self, app: Int, service: Int) -> Bool {
   @slots[app].process.layout.extents[service].size > 0
+}
+
+// Whether the app has the records that it had, and this service's too if the call used the service.
+pub spec fn Kernel.carved_if(
+  self,
+  is_used: Bool,
+  app: Int,
+  service: Int,
+  before: Kernel<ram_size, app_count, service_count>,
+) -> Bool {
+  every at in 0..service_count {
+    @has_record(app, at) == (before.has_record(app, at) or (at == service and is_used))
+  }
 }
 
 internal spec fn Kernel.header(self, app: Int, service: Int) -> Header {
