@@ -292,10 +292,12 @@ pub fn survives(edit board: Board, app: AppId, step: Step) {
   take_step(edit board, app, step)
 }
 
-// Nor can a load of any size, or the host's reports.
+// Nor can a load of any size, or the host's reports. Like every step, they end and use no heap.
 pub fn survives_reading(edit board: Board, app: AppId, address: u32, edit into: [u8]) {
   proved require u32(app) < 3
   claim never panics
+  claim never allocates
+  claim terminates
 
   board.load(app, address, edit into) catch _ {}
   _ = (board.usage(app), board.life(app), board.has_crashed(app))
