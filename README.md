@@ -107,8 +107,9 @@ in proved.stet.
 - **An app touches only its own data, and a service only its state and its buffer.** `load` and
   `store` work exactly when they're inside the app's data and it hasn't crashed. A driver is passed
   exactly its own state and the bytes that were last lent to it, what it writes there is kept, and
-  it changes no other data or state. `enter` runs it once, or not at all if it returns none. New data
-  and new service state are all zeros, and stay as they are until they're written or given up.
+  it changes no other data or state. `enter` runs it once, or else returns none without running it.
+  New data and new service state are all zeros, and stay as they are until they're written or given
+  up.
 - **A waiting app is served before any other is served twice.** Unless the app crashes or restarts,
   its request waits through every other call, and its job has the command that it asked for. A free
   service starts a job if any app is waiting.
@@ -128,13 +129,18 @@ in proved.stet.
 - The kernel does panic if the host names an app, or a driver a service, that doesn't exist. It also
   would after 2^63 restarts of one app or jobs on one service.
 - The host has to say truly which app is calling, and the drivers have to start and complete jobs.
+- The proofs are about one kernel. A job from another, such as the one before a second `Kernel.new`,
+  can pass for one of its own. To start over, restart each app instead.
+- A callback is delivered when `next_callback` returns it. A host that keeps one to run later has to
+  drop it if the app crashes or restarts first.
 
 ## What's only tested
 
 - Other sizes of kernel. It's compared with a plain model on generated calls and on long, busy runs,
   with apps of 48 to 150,000 bytes and service states of up to 66,000. Examples try no apps, no
   services and a thousand services.
-- The demo, whose scripts are compared with their saved output.
+- What the demo prints, and what its drivers answer and write. Its scripts are compared with their
+  saved output.
 
 At run time, every index is still checked unless the compiler has proved it safe, and the kernel
 panics if it finds a header or a queue that it couldn't have written.
