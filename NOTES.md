@@ -1,34 +1,30 @@
 # Notes
 
 ## Open questions
-- **Is this meant to run on a real microcontroller?** Stet has no target for one, so the kernel is a
-  value that its host drives. The host runs the apps' code, passes on their system calls and memory
-  accesses, and has the devices' drivers.
-- **What should a device do when its app restarts mid-request?** The kernel can't undo a payment or
-  a pour. So the job runs to its end, its completion is dropped, and the driver is told that it was.
-  Whether to refund is the driver's decision.
-- **Does making a new kernel count as restarting its apps?** Today it doesn't. Lives and jobs are
-  counted from 0 in each kernel, so a job that a driver kept from an old kernel can match the new
-  one's, and its completion is then delivered. To start over, the host has to restart each app
-  instead, or drop its drivers' jobs. The alternative is for `Kernel.new` to take a boot number from
-  the host, which each job would carry.
-- **Should the host be able to take a service back from a driver that hangs or loses its job?** Today
-  only that job frees the service, so every app waits for it, even after restarts. The alternative
-  is a call that abandons the job, but the device might then be given a second one mid-pour.
-- **Should the kernel outlive a bug in its host or a driver?** Today it trusts both. An id that
-  doesn't exist, or a driver's own panic, stops every app. The alternative is to refuse such an id
-  and to isolate each driver, which would hide those bugs.
+None.
 
 ## Rules that must always hold
+These cover abandoning a job, as well as completing one.
+
 1. One app running out of memory never makes another's request fail.
 2. A completion meant for an app's earlier life is never delivered after its restart.
 3. App data, free space and kernel records always total exactly that app's allotment.
 4. An app can touch only its own data, and a service only its own state and the buffer it was lent.
 5. A waiting app is served before any other app is served twice.
-6. A subscribed app gets each of its callbacks once, in the order that the jobs finished.
+6. A subscribed app gets each of its callbacks once, in the order that the jobs ended.
 7. The kernel never uses a heap, and nothing that an app asks for can bring it down.
+8. Once the host abandons a job, its service can serve the next app, whatever became of the old
+   driver or app.
+9. An abandoned job never again touches an app's memory, delivers a result or ends another job.
+10. A subscribed app hears once of each job of its own life, as completed or as abandoned, never
+    both.
 
 ## Other rules
+- The kernel is a value that its host drives. No microcontroller target is wanted.
+- The kernel trusts its host and drivers. An id that doesn't exist, also when abandoning, and a
+  driver's own panic stop it.
+- A new kernel is a power-on, so the host must reset its devices and drop their jobs first. There's
+  no boot number, since the devices would still be at work.
 - The apps, their allotments and the services are fixed when the kernel is made. That fails if the
   allotments don't fit the RAM, or if one is too small for its directory.
 - An app starts each life with no data. New data and new service state are all zeros.
@@ -40,16 +36,26 @@
   A `lend` outside its data is only refused. Even with a size of 0, an address past the end of the
   data is outside it, so use address 0 to take a buffer back.
 - An app has one request and one loan at a time on each service. It's `busy` until the job is
-  complete and any callback has been collected, and can't change the loan while the request is
-  waiting or running. A request can't be canceled.
+  completed or abandoned and any callback has been collected, and can't change the loan while the
+  request is waiting or running. An app can't cancel a request.
 - An app can't shrink its data past a buffer that it has lent. It can still read and write that
   buffer, and can lend the same bytes to several services.
-- A job gets a callback if its app is subscribed when it's completed. The callback goes to the
-  handler that the app has when it collects it, and unsubscribing drops it.
+- A job gets a callback if its app is subscribed when it's completed or abandoned. The callback goes
+  to the handler that the app has when it collects it, and unsubscribing drops it.
 - A service runs one job at a time, and takes the apps in the order of their ids, going round.
-- Completing a job a second time does nothing.
+- A job whose app has gone still has to be completed or abandoned. A refund is for the driver or the
+  host to decide.
+- The host can take a service back by abandoning its job. It names only the service, and gets the
+  job, or none if there isn't one. The kernel never abandons a job by itself.
+- An abandoned job counts as its app's turn, and waiting requests keep their places.
+- An abandoned job's callback says so, and has no value. An app that has crashed or restarted since
+  it asked isn't changed at all.
+- Abandoning takes no memory. The app's data, loan, subscription and service state stay as they are,
+  with whatever the driver had written.
+- Completing a job a second time, or after it was abandoned, does nothing and answers `not_running`.
 - A crashed app stays down until the host restarts it.
 - The demo's valve pours nothing, and answers 0, if the app's total would pass 2^64 - 1 ml.
 - The demo's reader still charges if the receipt doesn't fit the lent buffer, but writes none, and
   answers 0.
+- A script's `DEVICE reset` abandons that device's job, and its driver forgets the job.
 - A script's `write` puts one space between words, and its `read` takes a size of at most 65,535.
