@@ -44,7 +44,10 @@ fn main() {
   }
 
   if board.next_callback(payment) is some(callback) {
-    Console.print("handler {callback.handler} gets {callback.value}")  // handler 7 gets 50
+    match callback.ending {
+      :completed(value) => Console.print("handler {callback.handler} gets {value}")  // 7 gets 50
+      :abandoned => Console.print("handler {callback.handler} gets no result")
+    }
   }
 }
 ```

@@ -33,7 +33,11 @@ fn Kernel.serve(edit self, app: AppId, service: ServiceId, value: u32) {
 
 fn Kernel.collect_values(edit self, app: AppId) -> List<u32> {
   var values = List<u32>()
-  while @next_callback(app) is some(callback) { values.push(callback.value) }
+  while @next_callback(app) is some(callback) {
+    :completed(value) = callback.ending else panic("these tests abandon no job")
+    values.push(value)
+  }
+
   values
 }
 
@@ -204,7 +208,8 @@ test "callbacks come once each, in the order that the jobs finished, to their ow
   kernel.serve(display, reader, 10)
   kernel.serve(payment, reader, 99)
   kernel.serve(display, meter, 20)
-  expect kernel.next_callback(display) == Callback { service: reader, handler: 7, value: 10 }
+  expect kernel.next_callback(display)
+    == Callback { service: reader, handler: 7, ending: :completed(10) }
   kernel.serve(display, reader, 30)
   kernel.serve(display, screen, 40)
   expect kernel.collect_values(display) == [20, 30, 40]
@@ -231,7 +236,8 @@ test "a queued callback goes to the app's latest handler" {
   var kernel = boot()
   kernel.serve(display, screen, 10)
   kernel.subscribe(display, screen, 0)
-  expect kernel.next_callback(display) == Callback { service: screen, handler: 0, value: 10 }
+  expect kernel.next_callback(display)
+    == Callback { service: screen, handler: 0, ending: :completed(10) }
 }
 
 test "a crashed app loses its memory and its place in line, and is refused until it restarts" {

@@ -20,9 +20,12 @@ pub data Loan { start: u32 = 0, end: u32 = 0 }
 // What an app asks of a service. The service decides what the numbers mean.
 pub data Command { operation: u32, argument: u32 = 0 }
 
-// A job's result that the app hasn't collected, and the service whose callback is next in the
+// How a job ended. Its driver completed it with a value, or else the host abandoned it.
+pub type Ending = completed(u32) | abandoned
+
+// A job's ending that the app hasn't collected, and the service whose callback is next in the
 // queue.
-pub data Queued { value: u32, next: ServiceId }
+pub data Queued { ending: Ending, next: ServiceId }
 
 // An app has one request at a time on each service, so the record always has room for it, and then
 // for its callback.
@@ -45,7 +48,8 @@ pub fn Header.load(record: [u8]) -> Header {
       0 => :idle
       1 => :waiting(Command { operation: first, argument: second })
       2 => :running
-      3 => :queued(Queued { value: first, next: ServiceId(second) })
+      3 => :queued(Queued { ending: :completed(first), next: ServiceId(second) })
+      4 => :queued(Queued { ending: :abandoned, next: ServiceId(second) })
       else => panic("only the kernel writes a header")
     },
   }
@@ -69,8 +73,14 @@ pub fn Header.store(self, edit record: [u8]) {
     }
     :running => record[progress_at] = 2
     :queued(queued) => {
-      record[progress_at] = 3
-      record.store_le32(request_at, queued.value)
+      match queued.ending {
+        :completed(value) => {
+          record[progress_at] = 3
+          record.store_le32(request_at, value)
+        }
+        :abandoned => record[progress_at] = 4
+      }
+
       record.store_le32(request_at + 4, u32(queued.next))
     }
   }
@@ -92,8 +102,10 @@ pub spec fn Header.is_stored_in(self, bytes: [u8]) -> Bool {
       :waiting(command) =>
         bytes[progress_at] == 1 and first == command.operation and second == command.argument
       :running => bytes[progress_at] == 2
-      :queued(queued) =>
-        bytes[progress_at] == 3 and first == queued.value and second == u32(queued.next)
+      :queued(Queued { ending: :completed(value), next }) =>
+        bytes[progress_at] == 3 and first == value and second == u32(next)
+      :queued(Queued { ending: :abandoned, next }) =>
+        bytes[progress_at] == 4 and second == u32(next)
     }
 }
 

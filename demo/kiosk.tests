@@ -6,7 +6,8 @@ fn Kiosk.serve(edit self, device: Device, argument: u32) -> u32? {
   @kernel.request(metering, device.id(), Command { operation: 0, argument })
   _ = try @start(device)
   _ = try @finish(device)
-  @kernel.next_callback(metering)?.value
+  :completed(value) = (try @kernel.next_callback(metering)).ending else return none
+  value
 }
 
 // An app can get to any total by pouring, but the largest take 2^32 pours.

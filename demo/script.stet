@@ -54,7 +54,12 @@ fn play_app(edit kiosk: Kiosk, app: App, words: [Str]) -> Text {
     ["collect"] => {
       callback = kernel.next_callback(id) else return "no callback"
       device = Device.all[u32(callback.service)]
-      return "handler {callback.handler} gets {callback.value} from the {device.name}"
+      news = match callback.ending {
+        :completed(value) => "gets {value} from the {device.name}"
+        :abandoned => "is told that the {device.name}'s job was abandoned"
+      }
+
+      return "handler {callback.handler} {news}"
     }
     ["crash"] => kernel.crash(id)
     ["restart"] => kernel.restart(id)

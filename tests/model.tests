@@ -1,7 +1,7 @@
 // A plain kernel that keeps everything in lists and maps on the heap, and only counts the bytes
 // that the real one would use. It shares the real one's types, and none of its code.
 
-import kernel { AppId, Callback, Command, Outcome, Refusal, ServiceId, Usage }
+import kernel { AppId, Callback, Command, Ending, Outcome, Refusal, ServiceId, Usage }
 
 data Record {
   state: List<u8>,
@@ -17,7 +17,7 @@ data App {
   has_crashed: Bool = false,
   bytes: List<u8> = [],
   records: Map<ServiceId, Record> = Map(),
-  callbacks: List<(ServiceId, u32)> = [],
+  callbacks: List<(ServiceId, Ending)> = [],
 }
 
 // `line` has every app, in the order of their turns.
@@ -125,8 +125,8 @@ pub fn Model.request(edit self, app: AppId, service: ServiceId, command: Command
 
 pub fn Model.next_callback(edit self, app: AppId) -> Callback? {
   if @apps[app].callbacks.is_empty() { return none }
-  (service, value) = @apps[app].callbacks.remove(0)
-  Callback { service, handler: try @apps[app].records[service].handler, value }
+  (service, ending) = @apps[app].callbacks.remove(0)
+  Callback { service, handler: try @apps[app].records[service].handler, ending }
 }
 
 pub fn Model.start_job(edit self, service: ServiceId) -> Job? {
@@ -169,6 +169,6 @@ pub fn Model.complete(edit self, job: Job, value: u32) -> Outcome {
   edit app = @apps[job.app]
   app.records[job.service].running_ticket = none
   if app.records[job.service].handler is none { return :not_subscribed }
-  app.callbacks.push((job.service, value))
+  app.callbacks.push((job.service, :completed(value)))
   :queued
 }
