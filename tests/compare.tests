@@ -18,6 +18,7 @@ type Step =
   | start(service: DeviceNumber)
   | scribble(age: u8, byte: u8)
   | complete(age: u8, value: u32)
+  | abandon(service: DeviceNumber)
 
 // A real kernel and a model that have taken the same steps, and what they've answered.
 type Pair<ram_size> {
@@ -26,6 +27,7 @@ type Pair<ram_size> {
   jobs: List<(kernel.Job, Job)> = [],
   refusals: Set<Refusal> = Set(),
   outcomes: Set<Outcome> = Set(),
+  has_heard_of_abandoning: Bool = false,
 }
 
 fn Pair.new(allotments: [u32; 3], state_sizes: [u32; 4]) -> Pair<ram_size> {
@@ -70,7 +72,11 @@ fn Pair.step(edit self, step: Step) {
       refusal_of(() => @real.request(AppId(app), ServiceId(service), command)),
       refusal_of(() => @model.request(AppId(app), ServiceId(service), command)),
     )
-    :collect(app) => expect @real.next_callback(AppId(app)) == @model.next_callback(AppId(app))
+    :collect(app) => {
+      callback = @real.next_callback(AppId(app))
+      expect callback == @model.next_callback(AppId(app))
+      if callback?.ending == :abandoned { @has_heard_of_abandoning = true }
+    }
     :crash(app) => {
       @real.crash(AppId(app))
       @model.crash(AppId(app))
@@ -101,6 +107,11 @@ fn Pair.step(edit self, step: Step) {
       expect outcome == @model.complete(model, value)
       @outcomes.add(outcome)
     }
+    :abandon(service) => {
+      real = @real.abandon_job(ServiceId(service))
+      model = @model.abandon_job(ServiceId(service))
+      expect real == @jobs.first_where(((_, job)) => model == job).map(((job, _)) => job)
+    }
   }
 
   for app in 0..3 { @compare(AppId(u32(app))) }
@@ -130,7 +141,7 @@ fn likely_step<ram_size>(edit rng: random.Rng, pair: Pair<ram_size>) -> Step {
   allotment = usage.data + usage.free + usage.records
   running = pair.jobs.reversed().find_where(((_, job)) => u32(job.service) == service) else 0
   age = u8.of(running + rng.below(8) / 7) else 0
-  match rng.below(200) {
+  match rng.below(215) {
     0..=9 => :resize(app, u32(rng.below(allotment) >> rng.below(3)))
     10..=13 => :store(app, address, List.filled(rng.below(3), u8.wrap(number)))
     14..=29 => :lend(app, service, address, u32(rng.below(6)))
@@ -141,7 +152,9 @@ fn likely_step<ram_size>(edit rng: random.Rng, pair: Pair<ram_size>) -> Step {
     106..=108 => :restart(app)
     109..=144 => :start(u32(rng.below(4)))
     145..=164 => :scribble(age, u8.wrap(number))
-    else => :complete(age, number)
+    165..=199 => :complete(age, number)
+    200..=209 => :abandon(u32(rng.below(4)))
+    else => :resize(app, address)  // Shrinking is what runs into a loan.
   }
 }
 
@@ -149,6 +162,7 @@ test "they agree over long, busy runs, which meet every refusal and outcome" {
   var pair = small_pair(), rng = random.new(each(0..10))
   for _ in 0..5000 { pair.step(likely_step(edit rng, pair)) }
   expect pair.refusals == Set.of(Refusal.all) and pair.outcomes == Set.of(Outcome.all)
+  expect pair.has_heard_of_abandoning
 }
 
 // A step that comes within a byte of what the app has room for, or spans much of its data.
@@ -183,4 +197,5 @@ test "they agree when the apps are large and greedy" {
   }
 
   expect pair.refusals == Set.of(Refusal.all) and pair.outcomes == Set.of(Outcome.all)
+  expect pair.has_heard_of_abandoning
 }

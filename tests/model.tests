@@ -21,7 +21,7 @@ data App {
 }
 
 // `line` has every app, in the order of their turns.
-data Service { state_size: Size, line: List<AppId>, running_ticket: Int? = none }
+data Service { state_size: Size, line: List<AppId>, job: Job? = none }
 
 pub data Job { ticket: Int, service: ServiceId, app: AppId, command: Command }
 
@@ -130,16 +130,17 @@ pub fn Model.next_callback(edit self, app: AppId) -> Callback? {
 }
 
 pub fn Model.start_job(edit self, service: ServiceId) -> Job? {
-  if @services[service].running_ticket is not none { return none }
+  if @services[service].job is not none { return none }
   line = @services[service].line
   place = try line.find_where(app => @apps[app].records.get(service)?.waiting is not none)
   app = line[place]
   @services[service].line.rotate_left(place + 1)
   @tickets += 1
-  @services[service].running_ticket = @tickets
   edit record = @apps[app].records[service]
   record.running_ticket = @tickets
-  Job { ticket: @tickets, service, app, command: try record.waiting.take() }
+  job = Job { ticket: @tickets, service, app, command: try record.waiting.take() }
+  @services[service].job = job
+  job
 }
 
 // The model doesn't count lives. A job is wanted for as long as its app's record remembers it.
@@ -163,12 +164,23 @@ pub fn Model.scribble(edit self, job: Job, byte: u8) -> (List<u8>, List<u8>)? {
 }
 
 pub fn Model.complete(edit self, job: Job, value: u32) -> Outcome {
-  if @services[job.service].running_ticket != job.ticket { return :not_running }
-  @services[job.service].running_ticket = none
+  if @services[job.service].job?.ticket != job.ticket { return :not_running }
+  @services[job.service].job = none
   if not @is_wanted(job) { return :stale }
   edit app = @apps[job.app]
   app.records[job.service].running_ticket = none
   if app.records[job.service].handler is none { return :not_subscribed }
   app.callbacks.push((job.service, :completed(value)))
   :queued
+}
+
+pub fn Model.abandon_job(edit self, service: ServiceId) -> Job? {
+  job = try @services[service].job.take()
+  if @is_wanted(job) {
+    edit app = @apps[job.app]
+    app.records[service].running_ticket = none
+    if app.records[service].handler is not none { app.callbacks.push((service, :abandoned)) }
+  }
+
+  job
 }
