@@ -78,6 +78,7 @@ The demo is a water kiosk with 32 KB, whose `metering`, `display` and `payment` 
     tmp/kiosk demo/scripts/sale.txt      # memory use, and taking turns
     tmp/kiosk demo/scripts/greedy.txt    # refusals, and a crash
     tmp/kiosk demo/scripts/restart.txt   # a restart in the middle of a request
+    tmp/kiosk demo/scripts/hung.txt      # taking the reader back when it hangs
 
 A script has one command on each line, and `#` begins a line of comment.
 
@@ -85,7 +86,7 @@ A script has one command on each line, and `#` begins a line of comment.
     APP write ADDRESS TEXT          APP unsubscribe DEVICE          APP restart
     APP read ADDRESS SIZE           APP request DEVICE NUMBER       DEVICE start
     APP lend DEVICE ADDRESS SIZE    APP collect                     DEVICE finish
-    memory
+    memory                                                          DEVICE reset
 
 bench/main.stet times the kernel. On a 64-bit server, a request takes about 60 ns from the call to
 its callback, and restarting one of the kiosk's apps and filling its memory takes about 200 ns.

@@ -51,6 +51,13 @@ pub fn Kiosk.finish(edit self, device: Device) -> Finished? {
   Finished { app: App.all[u32(job.app)], report: done?.report, outcome }
 }
 
+// Stops the device and abandons its job. It returns the app that the job was for, if there was one.
+pub fn Kiosk.reset(edit self, device: Device) -> App? {
+  @jobs[Int(device)] = none
+  job = try @kernel.abandon_job(device.id())
+  App.all[u32(job.app)]
+}
+
 // `value` is for the app's callback.
 data Done { value: u32, report: Text }
 

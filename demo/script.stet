@@ -89,6 +89,10 @@ fn play_device(edit kiosk: Kiosk, device: Device, words: [Str]) -> Text {
 
       if finished.report is some(report) { "{report}; {fate}" } else { fate }
     }
+    ["reset"] => {
+      app = kiosk.reset(device) else return "it has no job"
+      "ABANDONED: the job was for {app.name}"
+    }
     else => fail BadLine.unknown_command
   }
 }

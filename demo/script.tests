@@ -21,3 +21,22 @@ test "a driver copes with an app that has lent nothing" {
   served = answer(["payment request reader 5", "reader start", "reader finish"])
   expect served == "charged 5 cents; payment isn't subscribed"
 }
+
+test "resetting a device abandons its job, and the app is told" {
+  var kiosk = Kiosk.new()
+  for line in ["payment subscribe reader 7", "payment request reader 50", "reader start"] {
+    _ = play(edit kiosk, line)
+  }
+
+  expect play(edit kiosk, "reader reset")[37..] == "ABANDONED: the job was for payment"
+  expect play(edit kiosk, "reader finish")[37..] == "it has no job"
+  expect play(edit kiosk, "reader reset")[37..] == "it has no job"
+  expect play(edit kiosk, "payment collect")[37..]
+    == "handler 7 is told that the reader's job was abandoned"
+  expect play(edit kiosk, "reader start")[37..] == "nobody is waiting"
+}
+
+test "resetting one device leaves another's job running" {
+  poured = answer(["metering request valve 5", "valve start", "reader reset", "valve finish"])
+  expect poured == "poured 5 ml, 5 ml in all; metering isn't subscribed"
+}
