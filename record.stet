@@ -6,6 +6,7 @@ pub const header_size = 24
 // Where each part of a header is.
 const is_subscribed_at = 0
 const progress_at = 1
+const is_abandoned_at = 2
 const handler_at = 4
 const loan_start_at = 8
 const loan_end_at = 12
@@ -48,8 +49,10 @@ pub fn Header.load(record: [u8]) -> Header {
       0 => :idle
       1 => :waiting(Command { operation: first, argument: second })
       2 => :running
-      3 => :queued(Queued { ending: :completed(first), next: ServiceId(second) })
-      4 => :queued(Queued { ending: :abandoned, next: ServiceId(second) })
+      3 => :queued(Queued {
+        ending: if record[is_abandoned_at] == 0 { :completed(first) } else { :abandoned },
+        next: ServiceId(second),
+      })
       else => panic("only the kernel writes a header")
     },
   }
@@ -73,14 +76,9 @@ pub fn Header.store(self, edit record: [u8]) {
     }
     :running => record[progress_at] = 2
     :queued(queued) => {
-      match queued.ending {
-        :completed(value) => {
-          record[progress_at] = 3
-          record.store_le32(request_at, value)
-        }
-        :abandoned => record[progress_at] = 4
-      }
-
+      record[progress_at] = 3
+      record[is_abandoned_at] = if queued.ending is :abandoned { 1 } else { 0 }
+      if queued.ending is :completed(value) { record.store_le32(request_at, value) }
       record.store_le32(request_at + 4, u32(queued.next))
     }
   }
@@ -102,10 +100,10 @@ pub spec fn Header.is_stored_in(self, bytes: [u8]) -> Bool {
       :waiting(command) =>
         bytes[progress_at] == 1 and first == command.operation and second == command.argument
       :running => bytes[progress_at] == 2
-      :queued(Queued { ending: :completed(value), next }) =>
-        bytes[progress_at] == 3 and first == value and second == u32(next)
-      :queued(Queued { ending: :abandoned, next }) =>
-        bytes[progress_at] == 4 and second == u32(next)
+      :queued(queued) => bytes[progress_at] == 3
+        and (bytes[is_abandoned_at] != 0) == (queued.ending is :abandoned)
+        and (if queued.ending is :completed(value) { first == value })
+        and second == u32(queued.next)
     }
 }
 
