@@ -28,16 +28,18 @@ pub type Step =
   | start_job(ServiceId)
   | enter(job: Job, byte: u8)
   | complete(job: Job, value: u32)
+  | abandon_job(ServiceId)
 
-// Takes one step, and carries on if it's refused.
-pub inline fn take_step(edit board: Board, app: AppId, step: Step) {
+// Takes one step, and carries on if it's refused. If that abandons a job, it returns the job.
+pub inline fn take_step(edit board: Board, app: AppId, step: Step) -> Job? {
   claim never allocates
   claim terminates
   claim every other in 0..3 {
     if not (Turn { app, step }).is_about(AppId(u32(other))) {
-      board.has_same_means(other, old board) and every service in 0..3 {
-        if (old board).can_request(other, service) { board.can_request(other, service) }
-      }
+      (board.has_same_means(other, old board) or result?.app == AppId(u32(other)))
+        and every service in 0..3 {
+          if (old board).can_request(other, service) { board.can_request(other, service) }
+        }
     }
   }
 
@@ -71,14 +73,17 @@ pub inline fn take_step(edit board: Board, app: AppId, step: Step) {
       buffer.fill(byte)
     })
     :complete(job, value) => _ = board.complete(job, value)
+    :abandon_job(service) => return board.abandon_job(service)
   }
+
+  none
 }
 
 // A step, and the app that takes it. A driver's steps name their own app or service instead.
 pub data Turn { app: AppId, step: Step }
 
 // A completion meant for an app's earlier life is never delivered after its restart. Whatever the
-// apps and drivers do next, it has no callback until a job from a later life is completed.
+// apps and drivers do next, it has no callback until a job from a later life has ended.
 pub fn hears_nothing_after_restart(edit board: Board, app: AppId, turns: [Turn]) -> Bool {
   spec earlier_life = (old board).life(app)
   proved require u32(app) < 3
@@ -88,11 +93,13 @@ pub fn hears_nothing_after_restart(edit board: Board, app: AppId, turns: [Turn])
 
   claim result
 
+  life = board.life(app)
   board.restart(app)
   for turn in turns {
     invariant board.life(app) > earlier_life and not board.has_callback(u32(app))
 
-    take_step(edit board, turn.app, turn.step)
+    abandoned = take_step(edit board, turn.app, turn.step) else continue
+    if abandoned.app == app and abandoned.life > life { return true }
   }
 
   board.next_callback(app) is none
@@ -114,7 +121,7 @@ pub fn is_accepted_after_others(
   for turn in turns {
     invariant board.can_request(u32(app), u32(service))
 
-    take_step(edit board, turn.app, turn.step)
+    _ = take_step(edit board, turn.app, turn.step)
   }
 
   board.request(app, service, command) catch _ { return false }
@@ -137,7 +144,8 @@ pub fn is_answered_as_if_alone(edit board: Board, app: AppId, call: Call, turns:
   for turn in turns {
     invariant board.has_same_means(u32(app), alone)
 
-    take_step(edit board, turn.app, turn.step)
+    // Like completing one of the app's own jobs, abandoning one can end a refusal as `busy`.
+    if take_step(edit board, turn.app, turn.step)?.app == app { return true }
   }
 
   call.make(edit board, app) == call.make(edit alone, app)
@@ -167,7 +175,7 @@ spec fn Call.expected(self, board: Board, app: AppId) -> Refusal? {
 
 spec fn Turn.is_about(self, app: AppId) -> Bool {
   match @step {
-    :start_job(_) => false
+    :start_job(_) | :abandon_job(_) => false
     :enter(job, _) | :complete(job, _) => job.app == app
     else => @app == app
   }
@@ -203,7 +211,7 @@ pub fn is_served_in_turn(
       if job.app == app { return job.command == command }
       if replace(edit was_served[u32(job.app)], true) { return false }
     } else {
-      take_step(edit board, turn.app, turn.step)
+      _ = take_step(edit board, turn.app, turn.step)
       if board.life(app) != life or board.has_crashed(app) { break }
     }
   }
@@ -211,8 +219,8 @@ pub fn is_served_in_turn(
   true
 }
 
-// A job can't queue a second callback. Whatever happens after it's completed, completing it again
-// does nothing.
+// A job can't queue a second callback. Whatever happens after it's completed, it isn't abandoned,
+// and completing it again does nothing.
 pub fn is_completed_once(
   edit board: Board,
   job: Job,
@@ -227,7 +235,7 @@ pub fn is_completed_once(
   for turn in turns {
     invariant board.is_over(job)
 
-    take_step(edit board, turn.app, turn.step)
+    if take_step(edit board, turn.app, turn.step) == job { return false }
   }
 
   board.complete(job, second) is :not_running
@@ -282,14 +290,14 @@ pub fn calls_its_driver_once(edit board: Board, job: Job) -> Int {
 pub fn survives(edit board: Board, app: AppId, step: Step) {
   proved require u32(app) < 3
   proved require match step {
-    :start_job(service) => u32(service) < 3
+    :start_job(service) | :abandon_job(service) => u32(service) < 3
     :enter(job, _) | :complete(job, _) => u32(job.service) < 3
     else => true
   }
 
   claim never panics except [process.count_is_full]
 
-  take_step(edit board, app, step)
+  _ = take_step(edit board, app, step)
 }
 
 // Nor can a load of any size, or the host's reports. Like every step, they end and use no heap.
