@@ -241,6 +241,123 @@ pub fn is_completed_once(
   board.complete(job, second) is :not_running
 }
 
+// Abandoning frees a service for any app that's waiting, whatever became of its driver or its app.
+pub fn serves_after_abandoning(edit board: Board, service: ServiceId) -> Bool {
+  proved require u32(service) < 3
+  claim result == any app in 0..3 { (old board).is_waiting(app, u32(service)) }
+
+  _ = board.abandon_job(service)
+  board.start_job(service) is not none
+}
+
+// Whatever happens after a job is abandoned, it isn't abandoned again, and its driver can do
+// nothing with it.
+pub fn is_abandoned_for_good(
+  edit board: Board,
+  service: ServiceId,
+  value: u32,
+  turns: [Turn],
+) -> Bool {
+  claim result
+
+  job = board.abandon_job(service) else return true
+  for turn in turns {
+    invariant board.is_over(job)
+
+    if take_step(edit board, turn.app, turn.step) == job { return false }
+  }
+
+  ignores_a_late_driver(edit board, job, value)
+}
+
+fn ignores_a_late_driver(edit board: Board, job: Job, value: u32) -> Bool {
+  proved require board.is_over(job)
+  claim result and identical(board, old board)
+
+  calls_its_driver_once(edit board, job) == 0 and board.complete(job, value) is :not_running
+}
+
+// A subscribed app hears of its job exactly once. While it lives, stays subscribed and doesn't ask
+// again, the job is running, or has one callback queued, or has had one collected. This returns how
+// many were collected.
+pub fn hears_once(edit board: Board, job: Job, turns: [Turn]) -> Int {
+  proved require board.is_current(job) and not board.is_from_an_ended_life(job)
+  proved require board.header(u32(job.app), u32(job.service)).handler is not none
+  proved require every turn in turns { not turn.moves_on_from(job) }
+  claim board.is_from_an_ended_life(job) or result + untold(board, job) == 1
+
+  var heard = 0
+  for turn in turns {
+    invariant heard + untold(board, job) == 1 and is_last_request(board, job)
+
+    if hears_in(edit board, job, turn) { heard += 1 }
+    if board.life(job.app) != job.life or board.has_crashed(job.app) { break }
+  }
+
+  heard
+}
+
+// Takes a turn, and returns whether the job's app collected a callback from the job's service.
+fn hears_in(edit board: Board, job: Job, turn: Turn) -> Bool {
+  proved require is_last_request(board, job) and not turn.moves_on_from(job)
+  spec me = Int(u32(job.app))
+  spec line = Int(u32(job.service))
+  claim board.is_from_an_ended_life(job) or is_last_request(board, job)
+  claim board.is_from_an_ended_life(job)
+    or untold(board, job) == untold(old board, job) - if result { 1 } else { 0 }
+
+  prove board.waiting(me, line) is none
+  if turn.app == job.app and turn.step is :next_callback {
+    return board.next_callback(job.app)?.service == job.service
+  }
+
+  _ = take_step(edit board, turn.app, turn.step)
+  prove board.is_from_an_ended_life(job) or board.lives_on(me, old board)
+  prove board.is_current(job) or board.is_over(job)
+  prove if board.is_current(job) { (old board).is_current(job) }
+  prove if board.lives_on(me, old board) { board.header(me, line).handler is not none }
+  prove if board.lives_on(me, old board) { board.waiting(me, line) is none }
+  prove if board.lives_on(me, old board) and board.header(me, line).progress is :running {
+    board.is_current(job)
+  } by {
+    cases turn.step
+  }
+
+  prove if board.lives_on(me, old board) { untold(board, job) == untold(old board, job) } by {
+    cases turn.step
+  }
+
+  false
+}
+
+// Whether the job's app is in the same life, is subscribed, and has asked that service for no more.
+spec fn is_last_request(board: Board, job: Job) -> Bool {
+  app = Int(u32(job.app))
+  service = Int(u32(job.service))
+  app < 3
+    and service < 3
+    and board.life(job.app) == job.life
+    and not board.is_from_an_ended_life(job)
+    and board.header(app, service).handler is not none
+    and (board.is_current(job)
+      or (board.is_over(job) and board.header(app, service).progress is :idle | :queued(_)))
+}
+
+// Whether the job's app unsubscribes from its service, or asks it for something else.
+spec fn Turn.moves_on_from(self, job: Job) -> Bool {
+  match @step {
+    :subscribe(service, none) | :request(service, _) => @app == job.app and service == job.service
+    else => false
+  }
+}
+
+// How many callbacks from the job's service its app has to come, counting the job's if it's
+// running.
+spec fn untold(board: Board, job: Job) -> Int {
+  queued = board.callbacks(u32(job.app)).count(it => it.service == job.service)
+  if board.is_current(job) { queued + 1 } else { queued }
+}
+
 // What a driver is passed, or what it leaves there.
 pub data Opened { state: List<u8>, buffer: List<u8> }
 
