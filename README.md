@@ -59,15 +59,37 @@ fn main() {
 | | `lend` | Lends a service part of its data. A size of 0 takes it back. |
 | | `subscribe` | Asks for a service's callbacks. `none` unsubscribes. |
 | | `request` | Joins the apps that are waiting for a service. |
-| | `next_callback` | Collects its oldest callback. |
+| | `next_callback` | Collects its oldest callback, whose `ending` is `completed(value)` or `abandoned`. |
 | A driver | `start_job` | Takes up the request of the next app in turn. |
 | | `enter` | Opens the service's state for that app, and the lent buffer. |
-| | `complete` | Ends the job and queues the callback. Complete every job, even if its app has gone. |
+| | `complete` | Ends the job and queues the callback. A job has to be completed or abandoned, even if its app has gone. |
 | The host | `crash`, `restart` | End an app's life, and free all that it had. |
+| | `abandon_job` | Takes a service back from its driver, and returns the job that it was running. |
 | | `usage`, `life`, `has_crashed` | Report on an app. |
 
 An app's call that's refused fails with a `Refusal`: `out_of_memory`, `outside_data`,
 `no_such_service`, `still_lent`, `busy` or `crashed`. Catch it, and pass it back to that app.
+
+### When a driver is stuck
+
+A service runs one job at a time, so a device that hangs holds up every app that asks for it. The
+kernel never abandons a job by itself. To take the service back, the host calls `abandon_job`.
+
+**First stop or reset the device,** or it could be given a second job mid-pour.
+
+```stet
+reset_the_card_reader()
+if board.abandon_job(reader) is some(job) {
+  Console.print("app {u32(job.app)}, in life {job.life}, may be owed {job.command.argument} cents")
+}
+```
+
+The service is free at once. The old job can't be entered, and completing it answers `not_running`.
+If the life that asked still goes on and is subscribed, it gets a callback that says `abandoned`.
+Whatever the driver had written stays, and a refund is for the host or the driver to decide.
+
+A new kernel is a power-on, so reset the devices and drop their jobs before you make one. To start
+over without a new kernel, restart each app, reset each device and abandon its job.
 
 ## The demo
 
@@ -99,12 +121,12 @@ in proved.stet.
 
 - **One app running out of memory never makes another's request fail.** A request is accepted exactly
   when the app hasn't crashed, isn't already busy with that service, and has its record or the room
-  for one. Nothing that other apps do can turn that into a refusal, or change the answer that
-  `lend`, `subscribe` or `resize_data` gives. No call changes a byte of any app's memory but the one
-  that it's for.
+  for one. Nothing that other apps do, and no abandoning of their jobs, can turn that into a
+  refusal, or change the answer that `lend`, `subscribe` or `resize_data` gives. No call changes a
+  byte of any app's memory but the one that it's for.
 - **A completion meant for an earlier life is never delivered.** Such a job can't be entered, and
-  completing it changes no app. A restarted app has no records, and no callback until a job from a
-  later life is completed.
+  completing or abandoning it changes no app. A restarted app has no records, and no callback until
+  a job from a later life is completed or abandoned.
 - **Data, free space and records always total the allotment.** The records are exactly the directory
   and one record for each service that the app has used in this life, with no gap or overlap. To use
   one is to have a request, a subscription or a loan of some bytes accepted.
@@ -117,10 +139,16 @@ in proved.stet.
 - **A waiting app is served before any other is served twice.** Unless the app crashes or restarts,
   its request waits through every other call, and its job has the command that it asked for. A free
   service starts a job if any app is waiting.
-- **Callbacks come once each, in the order that the jobs finished.** Completing a subscribed app's
-  job adds its value to the end of that app's queue, and completing it again does nothing.
-  `next_callback` takes the oldest, with the app's latest handler. Only unsubscribing, a crash or a
-  restart drops one.
+- **Callbacks come once each, in the order that the jobs ended.** Completing a subscribed app's job
+  adds its value to the end of that app's queue, and abandoning it adds `abandoned`. After either,
+  the job can't be completed or abandoned again, so the app hears of it once. `next_callback` takes
+  the oldest, with the app's latest handler. Only unsubscribing, a crash or a restart drops one.
+- **Abandoning frees the service, whatever became of the driver or the app.** It returns the job
+  that was running, and the service can then start another if any app is waiting. It changes no
+  app's data, loan, subscription, service state, use of memory or place in line. An app that isn't
+  subscribed can ask again at once. If there's no job, nothing changes.
+- **An abandoned job is over for good.** Whatever happens next, entering it runs no driver,
+  completing it answers `not_running`, and neither changes anything.
 - **A refusal gives the true reason.** If there are several, it's the first in NOTES.md's order.
 - **`Kernel.new` succeeds exactly when** the allotments fit the RAM and each can hold its directory.
 - **Nothing that an app asks for makes the kernel panic.** No call allocates, and every call ends.
@@ -130,11 +158,12 @@ in proved.stet.
 - `enter` is proved for the drivers in this folder. A panic in a driver's own code stops the kernel,
   and an app chooses a driver's command and buffer, so give yours a `claim never panics`. The demo's
   are proved not to panic, short of an app's 2^64th charge.
-- The kernel does panic if the host names an app, or a driver a service, that doesn't exist. It also
-  would after 2^63 restarts of one app or jobs on one service.
-- The host has to say truly which app is calling, and the drivers have to start and complete jobs.
+- The kernel does panic if the host names an app, or it or a driver a service, that doesn't exist.
+  It also would after 2^63 restarts of one app or jobs on one service.
+- The host has to say truly which app is calling, the drivers have to start jobs, and each job has
+  to be completed or abandoned. The kernel can't tell whether a device has really stopped.
 - The proofs are about one kernel. A job from another, such as the one before a second `Kernel.new`,
-  can pass for one of its own. To start over, restart each app instead.
+  can pass for one of its own. "When a driver is stuck" says how to start over safely.
 - A callback is delivered when `next_callback` returns it. A host that keeps one to run later has to
   drop it if the app crashes or restarts first.
 
