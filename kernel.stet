@@ -659,7 +659,7 @@ fn Kernel.service(self, id: ServiceId) -> Service {
 }
 
 fn Kernel.device(self, service: ServiceId) -> edit Device {
-  @devices.get(u32(service)) else panic("a driver named a service that the kernel doesn't have")
+  @devices.get(u32(service)) else panic("the host or a driver named a service that doesn't exist")
 }
 
 fn Kernel.process(self, app: AppId) -> read Process {
