@@ -4,25 +4,31 @@
 None.
 
 ## Rules that must always hold
-These cover abandoning a job, as well as completing one.
+These cover completing a job, abandoning one, canceling and passing ticks.
 
 1. One app running out of memory never makes another's request fail.
 2. A completion meant for an app's earlier life is never delivered after its restart.
 3. App data, free space and kernel records always total exactly that app's allotment.
 4. An app can touch only its own data, and a service only its own state and the buffer it was lent.
-5. A waiting app is served before any other app is served twice.
-6. A subscribed app gets each of its callbacks once, in the order that the jobs ended.
+5. A waiting app is served before any other app is served twice. A withdrawn request is no longer
+   waiting.
+6. A subscribed app gets each of its callbacks once, in the order that the requests ended.
 7. The kernel never uses a heap, and nothing that an app asks for can bring it down.
 8. Once the host abandons a job, its service can serve the next app, whatever became of the old
    driver or app.
 9. An abandoned job never again touches an app's memory, delivers a result or ends another job.
 10. A subscribed app hears once of each job of its own life, as completed or as abandoned, never
     both.
+11. If an app is told `withdrawn`, or gets a `canceled` or `timed_out` callback, no driver ever got
+    that request, or ever will.
+12. No request starts after its limit has run out, and none times out sooner.
+13. A subscribed app hears exactly once of each request of its own life that has ended, however it
+    ended.
 
 ## Other rules
 - The kernel is a value that its host drives. No microcontroller target is wanted.
-- The kernel trusts its host and drivers. An id that doesn't exist, also when abandoning, and a
-  driver's own panic stop it.
+- The kernel trusts its host and drivers. An id that doesn't exist, also when abandoning or asking
+  for a status, and a driver's own panic stop it.
 - A new kernel is a power-on, so the host must reset its devices and drop their jobs first. There's
   no boot number, since the devices would still be at work.
 - The apps, their allotments and the services are fixed when the kernel is made. That fails if the
@@ -35,13 +41,13 @@ These cover abandoning a job, as well as completing one.
 - A refused call changes nothing, except that a `load` or `store` outside the app's data crashes it.
   A `lend` outside its data is only refused. Even with a size of 0, an address past the end of the
   data is outside it, so use address 0 to take a buffer back.
-- An app has one request and one loan at a time on each service. It's `busy` until the job is
-  completed or abandoned and any callback has been collected, and can't change the loan while the
-  request is waiting or running. An app can't cancel a request.
+- An app has one request and one loan at a time on each service. It's `busy` until the request is
+  completed, abandoned or withdrawn and any callback has been collected, and can't change the loan
+  while the request is waiting or running.
 - An app can't shrink its data past a buffer that it has lent. It can still read and write that
   buffer, and can lend the same bytes to several services.
-- A job gets a callback if its app is subscribed when it's completed or abandoned. The callback goes
-  to the handler that the app has when it collects it, and unsubscribing drops it.
+- A request gets a callback if its app is subscribed when it's completed, abandoned or withdrawn.
+  The callback goes to the handler that the app has when it collects it, and unsubscribing drops it.
 - A service runs one job at a time, and takes the apps in the order of their ids, going round.
 - A job whose app has gone still has to be completed or abandoned. A refund is for the driver or the
   host to decide.
@@ -53,9 +59,24 @@ These cover abandoning a job, as well as completing one.
 - Abandoning takes no memory. The app's data, loan, subscription and service state stay as they are,
   with whatever the driver had written.
 - Completing a job a second time, or after it was abandoned, does nothing and answers `not_running`.
+- Canceling withdraws a waiting request, asks a running job to stop, or answers `no_request` and
+  changes nothing. It never reaches a job from an earlier life. It's only refused as
+  `no_such_service` or `crashed`.
+- A limit is 0 to 65,535 ticks, and runs out once more than that many have passed since the request
+  was accepted. A waiting request is then withdrawn at once, and a running one is asked to stop.
+- Many ticks at once do what they would singly. An app's callbacks are queued in the order that the
+  limits ran out, and on the same tick by service id, lowest first.
+- A withdrawn request's callback says `canceled` or `timed_out`, and has no value. It isn't a turn.
+- A job that's asked to stop runs until it's completed or abandoned, like any other. The first
+  reason to arise stays: `canceled`, `timed_out`, or `app_gone` after a crash or restart.
+- A status counts the ticks since its job started, and stays at 4,294,967,295 once it gets there.
+- Canceling and ticks carve no record, and change no data, loan, subscription or service state.
 - A crashed app stays down until the host restarts it.
 - The demo's valve pours nothing, and answers 0, if the app's total would pass 2^64 - 1 ml.
 - The demo's reader still charges if the receipt doesn't fit the lent buffer, but writes none, and
   answers 0.
 - A script's `DEVICE reset` abandons that device's job, and its driver forgets the job.
+- A script's `valve shut` pours the amount given, or the amount asked for if that's less, whether or
+  not the job was asked to stop. `DEVICE finish` does the whole job, even if it was.
+- A script's `DEVICE status` always says `ticks`, even of 1.
 - A script's `write` puts one space between words, and its `read` takes a size of at most 65,535.
