@@ -53,8 +53,23 @@ pub type Outcome =
   | stale           // The app has crashed or restarted since it asked, so it isn't told.
   | not_running     // The job had already been completed or abandoned, so nothing changed.
 
+// Why a job should be stopped. Only its driver can stop it, so the kernel does no more than ask.
+pub type StopReason = app_gone
+
+// A service's job, the ticks since that started, and the first reason that arose to stop it.
+pub data Status { job: Job, ticks: u32, stop: StopReason? }
+
+// What the kernel keeps track of while a job runs.
+data Watch { ticks: u32 = 0 }
+
 // The kernel's side of a service. The waiting requests are in their apps' records, and not here.
-data Device { state_size: u32, job: Job? = none, jobs_started: Int = 0, next_turn: Size = 0 }
+data Device {
+  state_size: u32,
+  job: Job? = none,
+  watch: Watch = Watch {},  // Each job starts a new one.
+  jobs_started: Int = 0,
+  next_turn: Size = 0,
+}
 
 // An app, and the part of the RAM that's its memory.
 data Slot { start: Size, end: Size, process: Process }
@@ -190,7 +205,14 @@ pub type Kernel<ram_size, app_count, service_count> {
   }
 
   // A service keeps its job until that's completed or abandoned.
-  claim every pub method except [start_job, complete, abandon_job] { @devices == old @devices }
+  claim every pub method except [start_job, complete, abandon_job] {
+    every at, device in @devices {
+      device == Device { ..(old @devices)[at], watch: device.watch }
+    }
+  }
+  claim every pub method except [start_job, pass_ticks] {
+    every at, device in @devices { device.watch == (old @devices)[at].watch }
+  }
 
   // It's then over for good, even if the same app asks for the same thing again.
   claim every pub method {
@@ -514,7 +536,8 @@ pub fn Kernel.start_job(edit self, service: ServiceId) -> Job? {
     life = @life(app)
     edit device = @device(service)
     job = Job { service, app, command, life, number: device.jobs_started }
-    device = Device { ..device, job, jobs_started: count_up(job.number), next_turn: turn }
+    watch = Watch {}
+    device = Device { ..device, job, watch, jobs_started: count_up(job.number), next_turn: turn }
     return job
   }
 
@@ -629,6 +652,23 @@ pub fn Kernel.abandon_job(edit self, service: ServiceId) -> Job? {
   job = try @device(service).job
   _ = @end_job(job, :abandoned)
   job
+}
+
+// Reports on the service's job, if it has one.
+pub fn Kernel.status(self, service: ServiceId) -> Status? {
+  job = try @device(service).job
+  watch = @device(service).watch
+  Status { job, ticks: watch.ticks, stop: if @is_stale(job) { :app_gone } else { none } }
+}
+
+// Tells the kernel that this many ticks have passed. It has no clock that could overflow, so the
+// host can go on calling this forever.
+pub fn Kernel.pass_ticks(edit self, ticks: u32) {
+  for edit device in @devices {
+    if device.job is not none {
+      device.watch.ticks = device.watch.ticks.saturating_add(ticks)
+    }
+  }
 }
 
 // Frees the service of the job that it's running, and tells the app if that life still goes on.

@@ -1,36 +1,8 @@
 // The host takes a service back from a stuck driver. Each test has a kernel of the kiosk's sizes.
 
-import kernel { AppId, Callback, Command, Job, Kernel, ServiceId, Usage }
-
-const metering = AppId(0)
-const display = AppId(1)
-const payment = AppId(2)
-
-const valve = ServiceId(0)
-const screen = ServiceId(1)
-const reader = ServiceId(2)
-
-type Board = Kernel<32768, 3, 3>
-
-fn boot() -> Board { Board.new([8192, 16384, 8192], [8, 1024, 512]) }
-
-fn amount(argument: u32) -> Command { Command { operation: 0, argument } }
-
-// A job's app, life and amount, which are what the host needs to decide on a refund.
-fn bill(job: Job) -> (AppId, Int, u32) { (job.app, job.life, job.command.argument) }
-
-fn collect_all(edit board: Board, app: AppId) -> List<Callback> {
-  var callbacks = List<Callback>()
-  while board.next_callback(app) is some(callback) { callbacks.push(callback) }
-  callbacks
-}
-
-// Payment subscribes to the reader with handler 7, and the reader starts on a charge of 50.
-fn start_charge(edit board: Board) -> Job {
-  board.subscribe(payment, reader, 7)
-  board.request(payment, reader, amount(50))
-  board.start_job(reader) else panic("the reader is idle")
-}
+import kernel { Callback, Usage }
+import ./kiosk { amount, bill, boot, collect_all, start_charge }
+import ./kiosk { display, metering, payment, reader, screen, valve }
 
 const charge_abandoned = Callback { service: reader, handler: 7, ending: :abandoned }
 
