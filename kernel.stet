@@ -53,14 +53,21 @@ pub type Outcome =
   | stale           // The app has crashed or restarted since it asked, so it isn't told.
   | not_running     // The job had already been completed or abandoned, so nothing changed.
 
+// What became of a request that its app canceled.
+pub type Cancellation =
+  | withdrawn   // It was waiting, and now never starts.
+  | stopping    // Its job is running, and is asked to stop.
+  | no_request  // This life has nothing waiting or running there, so nothing changed.
+
 // Why a job should be stopped. Only its driver can stop it, so the kernel does no more than ask.
-pub type StopReason = app_gone
+pub type StopReason = canceled | app_gone
 
 // A service's job, the ticks since that started, and the first reason that arose to stop it.
 pub data Status { job: Job, ticks: u32, stop: StopReason? }
 
-// What the kernel keeps track of while a job runs.
-data Watch { ticks: u32 = 0 }
+// What the kernel keeps track of while a job runs. `stop` is only set while the life that asked
+// goes on, so a reason that's there arose before that life ended.
+data Watch { ticks: u32 = 0, stop: StopReason? = none }
 
 // The kernel's side of a service. The waiting requests are in their apps' records, and not here.
 data Device {
@@ -118,11 +125,11 @@ pub type Kernel<ram_size, app_count, service_count> {
     }
   }
 
-  // A life that has ended never comes back, and only the end of a job can queue a callback.
+  // A life that has ended never comes back, and only the end of a request can queue a callback.
   claim every pub method {
     every at, slot in @slots { slot.process.life >= (old @slots)[at].process.life }
   }
-  claim every pub method except [complete, abandon_job] {
+  claim every pub method except [complete, abandon_job, cancel] {
     every app in 0..@slots.size {
       if @has_callback(app) { (old self).has_callback(app) }
     }
@@ -135,7 +142,7 @@ pub type Kernel<ram_size, app_count, service_count> {
   }
 
   // While an app lives, only the calls that are named here change its callbacks or its handlers.
-  claim every pub method except [complete, abandon_job, next_callback, subscribe] {
+  claim every pub method except [complete, abandon_job, cancel, next_callback, subscribe] {
     every app in 0..@slots.size {
       if @lives_on(app, old self) { @callbacks(app) == (old self).callbacks(app) }
     }
@@ -184,8 +191,9 @@ pub type Kernel<ram_size, app_count, service_count> {
     }
   }
 
-  // A request waits, with its command, until it's started. Those two calls say what they change.
-  claim every pub method except [request, start_job] {
+  // A request waits, with its command, until it's started or withdrawn. Those calls say what they
+  // change.
+  claim every pub method except [request, start_job, cancel] {
     every app in 0..@slots.size {
       every service in 0..@devices.size {
         if @lives_on(app, old self) { @waiting(app, service) == (old self).waiting(app, service) }
@@ -210,7 +218,7 @@ pub type Kernel<ram_size, app_count, service_count> {
       device == Device { ..(old @devices)[at], watch: device.watch }
     }
   }
-  claim every pub method except [start_job, pass_ticks] {
+  claim every pub method except [start_job, cancel, pass_ticks] {
     every at, device in @devices { device.watch == (old @devices)[at].watch }
   }
 
@@ -387,7 +395,7 @@ pub fn Kernel.lend(edit self, app: AppId, service: ServiceId, address: u32, size
   @as_app(app, (edit process, edit memory) => process.lend(edit memory, known, address, size))
 }
 
-// Asks for a callback when one of the app's jobs on the service ends. The handler is any number
+// Asks for a callback when one of the app's requests to the service ends. The handler is any number
 // that tells the app what to run, and none unsubscribes, which drops a callback that's queued.
 pub fn Kernel.subscribe(edit self, app: AppId, service: ServiceId, handler: u32?) fails Refusal {
   claim @changed_only(app, old self)
@@ -441,6 +449,21 @@ pub fn Kernel.request(edit self, app: AppId, service: ServiceId, command: Comman
 
   known = @service(service)
   @as_app(app, (edit process, edit memory) => process.request(edit memory, known, command))
+}
+
+// Withdraws the app's request if it's still waiting, or asks its job to stop if that's running.
+pub fn Kernel.cancel(edit self, app: AppId, service: ServiceId) -> Cancellation fails Refusal {
+  known = @service(service)
+  if @has_crashed(app) { fail Refusal.crashed }
+  if @in_app(app, (edit process, edit memory) => process.withdraw(edit memory, known.id)) {
+    return :withdrawn
+  }
+
+  job = @device(service).job else return :no_request
+  if job.app != app or @is_stale(job) { return :no_request }
+  edit watch = @device(service).watch
+  watch.stop = watch.stop else :canceled
+  :stopping
 }
 
 // Removes the app's oldest callback from its queue, and returns it for the host to run.
@@ -658,7 +681,8 @@ pub fn Kernel.abandon_job(edit self, service: ServiceId) -> Job? {
 pub fn Kernel.status(self, service: ServiceId) -> Status? {
   job = try @device(service).job
   watch = @device(service).watch
-  Status { job, ticks: watch.ticks, stop: if @is_stale(job) { :app_gone } else { none } }
+  stop = if watch.stop is none and @is_stale(job) { :app_gone } else { watch.stop }
+  Status { job, ticks: watch.ticks, stop }
 }
 
 // Tells the kernel that this many ticks have passed. It has no clock that could overflow, so the

@@ -6,7 +6,7 @@ pub const header_size = 24
 // Where each part of a header is.
 const is_subscribed_at = 0
 const progress_at = 1
-const is_abandoned_at = 2
+const ending_at = 2
 const handler_at = 4
 const loan_start_at = 8
 const loan_end_at = 12
@@ -21,11 +21,13 @@ pub data Loan { start: u32 = 0, end: u32 = 0 }
 // What an app asks of a service. The service decides what the numbers mean.
 pub data Command { operation: u32, argument: u32 = 0 }
 
-// How a job ended. Its driver completed it with a value, or else the host abandoned it.
-pub type Ending = completed(u32) | abandoned
+// How a request ended.
+pub type Ending =
+  | completed(u32)  // Its driver finished the job, with this value.
+  | abandoned       // The host took the job back from its driver.
+  | canceled        // The app withdrew it before it started.
 
-// A job's ending that the app hasn't collected, and the service whose callback is next in the
-// queue.
+// An ending that the app hasn't collected, and the service whose callback is next in the queue.
 pub data Queued { ending: Ending, next: ServiceId }
 
 // An app has one request at a time on each service, so the record always has room for it, and then
@@ -50,7 +52,12 @@ pub fn Header.load(record: [u8]) -> Header {
       1 => :waiting(Command { operation: first, argument: second })
       2 => :running
       3 => :queued(Queued {
-        ending: if record[is_abandoned_at] == 0 { :completed(first) } else { :abandoned },
+        ending: match record[ending_at] {
+          0 => :completed(first)
+          1 => :abandoned
+          2 => :canceled
+          else => panic("only the kernel writes an ending")
+        },
         next: ServiceId(second),
       })
       else => panic("only the kernel writes a header")
@@ -77,11 +84,17 @@ pub fn Header.store(self, edit record: [u8]) {
     :running => record[progress_at] = 2
     :queued(queued) => {
       record[progress_at] = 3
-      record[is_abandoned_at] = if queued.ending is :abandoned { 1 } else { 0 }
+      record[ending_at] = ending_code(queued.ending)
       if queued.ending is :completed(value) { record.store_le32(request_at, value) }
       record.store_le32(request_at + 4, u32(queued.next))
     }
   }
+}
+
+table ending_code(ending: Ending) -> u8 {
+  :completed(_) => 0
+  :abandoned    => 1
+  :canceled     => 2
 }
 
 // Whether these bytes are a header, and read back as this one.
@@ -101,7 +114,7 @@ pub spec fn Header.is_stored_in(self, bytes: [u8]) -> Bool {
         bytes[progress_at] == 1 and first == command.operation and second == command.argument
       :running => bytes[progress_at] == 2
       :queued(queued) => bytes[progress_at] == 3
-        and (bytes[is_abandoned_at] != 0) == (queued.ending is :abandoned)
+        and bytes[ending_at] == ending_code(queued.ending)
         and (if queued.ending is :completed(value) { first == value })
         and second == u32(queued.next)
     }

@@ -57,6 +57,7 @@ fn play_app(edit kiosk: Kiosk, app: App, words: [Str]) -> Text {
       news = match callback.ending {
         :completed(value) => "gets {value} from the {device.name}"
         :abandoned => "is told that the {device.name}'s job was abandoned"
+        :canceled => "is told that its request to the {device.name} was canceled"
       }
 
       return "handler {callback.handler} {news}"
