@@ -5,7 +5,7 @@ pub module
 
 import ./layout { Extent, Layout, Service }
 import ./process { Notice, Process, count_up }
-import ./record { Header, Loan }
+import ./record { Header, Loan, Request }
 
 pub type Callback = process.Callback
 pub type Command = record.Command
@@ -60,14 +60,21 @@ pub type Cancellation =
   | no_request  // This life has nothing waiting or running there, so nothing changed.
 
 // Why a job should be stopped. Only its driver can stop it, so the kernel does no more than ask.
-pub type StopReason = canceled | app_gone
+pub type StopReason = canceled | timed_out | app_gone
 
 // A service's job, the ticks since that started, and the first reason that arose to stop it.
 pub data Status { job: Job, ticks: u32, stop: StopReason? }
 
 // What the kernel keeps track of while a job runs. `stop` is only set while the life that asked
 // goes on, so a reason that's there arose before that life ended.
-data Watch { ticks: u32 = 0, stop: StopReason? = none }
+data Watch { ticks: u32 = 0, ticks_left: u16? = none, stop: StopReason? = none }
+
+fn Watch.pass_ticks(edit self, ticks: u32, has_app_gone: Bool) {
+  @ticks = @ticks.saturating_add(ticks)
+  left = @ticks_left else return
+  @ticks_left = u16.of(Int(left) - ticks)
+  if @ticks_left is none and not has_app_gone { @stop = @stop else :timed_out }
+}
 
 // The kernel's side of a service. The waiting requests are in their apps' records, and not here.
 data Device {
@@ -129,7 +136,7 @@ pub type Kernel<ram_size, app_count, service_count> {
   claim every pub method {
     every at, slot in @slots { slot.process.life >= (old @slots)[at].process.life }
   }
-  claim every pub method except [complete, abandon_job, cancel] {
+  claim every pub method except [complete, abandon_job, cancel, pass_ticks] {
     every app in 0..@slots.size {
       if @has_callback(app) { (old self).has_callback(app) }
     }
@@ -142,7 +149,14 @@ pub type Kernel<ram_size, app_count, service_count> {
   }
 
   // While an app lives, only the calls that are named here change its callbacks or its handlers.
-  claim every pub method except [complete, abandon_job, cancel, next_callback, subscribe] {
+  claim every pub method except [
+    complete,
+    abandon_job,
+    cancel,
+    pass_ticks,
+    next_callback,
+    subscribe,
+  ] {
     every app in 0..@slots.size {
       if @lives_on(app, old self) { @callbacks(app) == (old self).callbacks(app) }
     }
@@ -191,9 +205,9 @@ pub type Kernel<ram_size, app_count, service_count> {
     }
   }
 
-  // A request waits, with its command, until it's started or withdrawn. Those calls say what they
-  // change.
-  claim every pub method except [request, start_job, cancel] {
+  // A request waits, with its command and its limit, until it's started or withdrawn. Those calls
+  // say what they change.
+  claim every pub method except [request, start_job, cancel, pass_ticks] {
     every app in 0..@slots.size {
       every service in 0..@devices.size {
         if @lives_on(app, old self) { @waiting(app, service) == (old self).waiting(app, service) }
@@ -428,8 +442,15 @@ pub fn Kernel.subscribe(edit self, app: AppId, service: ServiceId, handler: u32?
   @as_app(app, (edit process, edit memory) => process.subscribe(edit memory, known, handler))
 }
 
-// Joins the apps that are waiting for the service.
-pub fn Kernel.request(edit self, app: AppId, service: ServiceId, command: Command) fails Refusal {
+// Joins the apps that are waiting for the service. Once more than `limit` ticks have passed, the
+// request is withdrawn if it's still waiting, and its job is asked to stop if that's running.
+pub fn Kernel.request(
+  edit self,
+  app: AppId,
+  service: ServiceId,
+  command: Command,
+  limit: u16? = none,
+) fails Refusal {
   claim @changed_only(app, old self)
   claim if u32(app) < app_count { succeeds == (old self).can_request(u32(app), u32(service)) }
   claim if (old self).request_refusal(u32(app), u32(service)) is some(why) {
@@ -443,12 +464,17 @@ pub fn Kernel.request(edit self, app: AppId, service: ServiceId, command: Comman
   claim if succeeds {
     every at in 0..service_count {
       @waiting(u32(app), at)
-        == if at == u32(service) { command } else { (old self).waiting(u32(app), at) }
+        == if at == u32(service) {
+          Request { command, ticks_left: limit }
+        } else {
+          (old self).waiting(u32(app), at)
+        }
     }
   }
 
   known = @service(service)
-  @as_app(app, (edit process, edit memory) => process.request(edit memory, known, command))
+  request = Request { command, ticks_left: limit }
+  @as_app(app, (edit process, edit memory) => process.request(edit memory, known, request))
 }
 
 // Withdraws the app's request if it's still waiting, or asks its job to stop if that's running.
@@ -504,7 +530,9 @@ pub fn Kernel.start_job(edit self, service: ServiceId) -> Job? {
   claim if result is some(job) {
     app = u32(job.app)
     before = (old self).header(app, u32(service))
-    before.progress == :waiting(job.command)
+    before.progress is :waiting(request)
+      and request.command == job.command
+      and @devices[u32(service)].watch == Watch { ticks_left: request.ticks_left }
       and @usage(job.app) == (old self).usage(job.app)
       and every other in 0..service_count {
         @has_record(app, other) == (old self).has_record(app, other)
@@ -550,7 +578,7 @@ pub fn Kernel.start_job(edit self, service: ServiceId) -> Job? {
 
     app = AppId(u32(turn))
     turn = if turn + 1 < app_count { turn + 1 } else { 0 }
-    command =
+    request =
       @in_app(app, (edit process, edit memory) => process.begin(edit memory, service)) else continue
 
     // These steps make the proof quicker.
@@ -558,8 +586,8 @@ pub fn Kernel.start_job(edit self, service: ServiceId) -> Job? {
     prove @has_same_contents(u32(app), old self)
     life = @life(app)
     edit device = @device(service)
-    job = Job { service, app, command, life, number: device.jobs_started }
-    watch = Watch {}
+    job = Job { service, app, command: request.command, life, number: device.jobs_started }
+    watch = Watch { ticks_left: request.ticks_left }
     device = Device { ..device, job, watch, jobs_started: count_up(job.number), next_turn: turn }
     return job
   }
@@ -685,13 +713,17 @@ pub fn Kernel.status(self, service: ServiceId) -> Status? {
   Status { job, ticks: watch.ticks, stop }
 }
 
-// Tells the kernel that this many ticks have passed. It has no clock that could overflow, so the
-// host can go on calling this forever.
+// Tells the kernel that this many ticks have passed, which does the same as passing them singly. It
+// has no clock that could overflow, so the host can go on calling this forever.
 pub fn Kernel.pass_ticks(edit self, ticks: u32) {
-  for edit device in @devices {
-    if device.job is not none {
-      device.watch.ticks = device.watch.ticks.saturating_add(ticks)
-    }
+  for app in 0..app_count {
+    @in_app(AppId(u32(app)), (edit process, edit memory) => process.pass_ticks(edit memory, ticks))
+  }
+
+  for service in 0..service_count {
+    job = @devices[service].job else continue
+    has_app_gone = @is_stale(job)
+    @devices[service].watch.pass_ticks(ticks, has_app_gone)
   }
 }
 
@@ -893,9 +925,9 @@ pub spec fn Kernel.is_waiting(self, app: Int, service: Int) -> Bool {
   @header(app, service).progress is :waiting(_)
 }
 
-// The command that the app is waiting for the service to take up.
-pub spec fn Kernel.waiting(self, app: Int, service: Int) -> Command? {
-  if @header(app, service).progress is :waiting(command) { command } else { none }
+// The request that the app is waiting for the service to take up.
+internal spec fn Kernel.waiting(self, app: Int, service: Int) -> Request? {
+  if @header(app, service).progress is :waiting(request) { request } else { none }
 }
 
 // How many apps get their turn on the service before this one, if they're all waiting.

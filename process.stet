@@ -2,7 +2,7 @@
 // app's memory, so no answer can depend on what another app has done.
 
 import ./layout { Layout, Service }
-import ./record { Command, Ending, Header, Loan, Progress, Queued, ServiceId }
+import ./record { Ending, Header, Loan, Progress, Queued, Request, ServiceId }
 
 // Why a system call was refused.
 pub type Refusal = out_of_memory | outside_data | no_such_service | still_lent | busy | crashed
@@ -180,7 +180,7 @@ pub fn Process.subscribe(edit self, edit memory: [u8], service: Service, handler
   if handler is none and header.progress is :queued(_) { @unqueue(edit memory, service.id) }
 }
 
-pub fn Process.request(edit self, edit memory: [u8], service: Service, command: Command) {
+pub fn Process.request(edit self, edit memory: [u8], service: Service, request: Request) {
   proved require @is_valid(memory), not @has_crashed, @knows(service.id)
   claim never panics
   claim @is_valid(memory)
@@ -189,7 +189,7 @@ pub fn Process.request(edit self, edit memory: [u8], service: Service, command: 
   claim if succeeds {
     @set_only(
       service.id,
-      Header { ..(old self).header(service.id), progress: :waiting(command) },
+      Header { ..(old self).header(service.id), progress: :waiting(request) },
       old self,
     )
   } else {
@@ -198,7 +198,7 @@ pub fn Process.request(edit self, edit memory: [u8], service: Service, command: 
 
   header = @layout.header(memory, service.id)
   if header.progress is not :idle { fail Refusal.busy }
-  @save(edit memory, service, Header { ..header, progress: :waiting(command) })
+  @save(edit memory, service, Header { ..header, progress: :waiting(request) })
 }
 
 // Stores a header, and first carves the record if this is the app's first use of the service. A
@@ -232,26 +232,26 @@ fn Process.save(edit self, edit memory: [u8], service: Service, header: Header) 
 }
 
 // Marks the app's waiting request as running, and returns it.
-pub fn Process.begin(edit self, edit memory: [u8], service: ServiceId) -> Command? {
+pub fn Process.begin(edit self, edit memory: [u8], service: ServiceId) -> Request? {
   proved require @is_valid(memory), @knows(service)
   claim never panics
   claim @is_valid(memory)
   claim @layout.keeps_contents(memory, old @layout, old memory)
   claim (result is not none) == ((old self).header(service).progress is :waiting(_))
-  claim if result is some(command) {
+  claim if result is some(request) {
     before = (old self).header(service)
     headers =
       (old @layout).headers.with_item_at(u32(service), Header { ..before, progress: :running })
-    before.progress == :waiting(command) and @layout.headers == headers
+    before.progress == :waiting(request) and @layout.headers == headers
   } else {
     identical(self, old self) and memory == old memory
   }
 
   claim @layout.is_divided_as(old @layout)
 
-  :waiting(command) = @layout.header(memory, service).progress else return none
+  :waiting(request) = @layout.header(memory, service).progress else return none
   @set_progress(edit memory, service, :running)
-  command
+  request
 }
 
 // Withdraws the app's request if it's waiting, and returns whether it was.
@@ -261,6 +261,42 @@ pub fn Process.withdraw(edit self, edit memory: [u8], service: ServiceId) -> Boo
   if @layout.header(memory, service).progress is not :waiting(_) { return false }
   _ = @finish(edit memory, service, :canceled)
   true
+}
+
+// Withdraws each waiting request whose limit runs out in these ticks, soonest first, and counts the
+// other limits down.
+pub fn Process.pass_ticks(edit self, edit memory: [u8], ticks: u32) {
+  proved require @is_valid(memory)
+
+  while @first_to_run_out(memory, ticks) is some(service) {
+    _ = @finish(edit memory, service, :timed_out)
+  }
+
+  for at in 0..@layout.service_count() {
+    service = ServiceId(u32(at))
+    :waiting(request) = @layout.header(memory, service).progress else continue
+    left = request.ticks_left else continue
+    counted = Request { ..request, ticks_left: left - u16(ticks) }
+    @set_progress(edit memory, service, :waiting(counted))
+  }
+}
+
+// Finds the waiting request whose limit runs out first, if any does in these ticks. A tie goes to
+// the lowest service.
+fn Process.first_to_run_out(self, memory: [u8], ticks: u32) -> ServiceId? {
+  proved require @layout.describes(memory)
+
+  var first: ServiceId? = none, soonest = ticks
+  for at in 0..@layout.service_count() {
+    service = ServiceId(u32(at))
+    :waiting(request) = @layout.header(memory, service).progress else continue
+    if request.ticks_left is some(left) and left < soonest {
+      first = service
+      soonest = left
+    }
+  }
+
+  first
 }
 
 // Ends the app's request, and queues its callback. It returns false if the app isn't subscribed.

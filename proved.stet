@@ -192,13 +192,13 @@ pub fn is_served_in_turn(
 ) -> Bool {
   spec me = Int(u32(app))
   spec line = Int(u32(service))
-  proved require me < 3 and line < 3 and board.waiting(me, line) == command
+  proved require me < 3 and line < 3 and board.waiting(me, line)?.command == command
   claim result
 
   life = board.life(app)
   var was_served = [false; 3]
   for turn in turns {
-    invariant board.waiting(me, line) == command
+    invariant board.waiting(me, line)?.command == command
     invariant board.life(app) == life and not board.has_crashed(app)
     invariant every other in 0..3 {
       if was_served[other] {

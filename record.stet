@@ -3,9 +3,11 @@
 
 pub const header_size = 24
 
-// Where each part of a header is.
+// Where each part of a header is. Only a waiting request has `ticks_left`, and only a queued
+// callback has an ending, so they share their place.
 const is_subscribed_at = 0
 const progress_at = 1
+const ticks_left_at = 2
 const ending_at = 2
 const handler_at = 4
 const loan_start_at = 8
@@ -21,18 +23,23 @@ pub data Loan { start: u32 = 0, end: u32 = 0 }
 // What an app asks of a service. The service decides what the numbers mean.
 pub data Command { operation: u32, argument: u32 = 0 }
 
+// A request that hasn't started. If it has a limit, that runs out once more than `ticks_left` more
+// ticks have passed. It counts down, since a deadline on a clock wouldn't fit in the header.
+pub data Request { command: Command, ticks_left: u16? = none }
+
 // How a request ended.
 pub type Ending =
   | completed(u32)  // Its driver finished the job, with this value.
   | abandoned       // The host took the job back from its driver.
   | canceled        // The app withdrew it before it started.
+  | timed_out       // Its limit ran out before it started.
 
 // An ending that the app hasn't collected, and the service whose callback is next in the queue.
 pub data Queued { ending: Ending, next: ServiceId }
 
 // An app has one request at a time on each service, so the record always has room for it, and then
 // for its callback.
-pub type Progress = idle | waiting(Command) | running | queued(Queued)
+pub type Progress = idle | waiting(Request) | running | queued(Queued)
 
 pub data Header { handler: u32? = none, loan: Loan = Loan {}, progress: Progress = :idle }
 
@@ -44,22 +51,25 @@ pub fn Header.load(record: [u8]) -> Header {
 
   first = record.load_le32(request_at)
   second = record.load_le32(request_at + 4)
+  command = Command { operation: first, argument: second }
   Header {
     handler: if record[is_subscribed_at] == 0 { none } else { record.load_le32(handler_at) },
     loan: Loan { start: record.load_le32(loan_start_at), end: record.load_le32(loan_end_at) },
     progress: match record[progress_at] {
       0 => :idle
-      1 => :waiting(Command { operation: first, argument: second })
+      1 => :waiting(Request { command })
       2 => :running
       3 => :queued(Queued {
         ending: match record[ending_at] {
           0 => :completed(first)
           1 => :abandoned
           2 => :canceled
+          3 => :timed_out
           else => panic("only the kernel writes an ending")
         },
         next: ServiceId(second),
       })
+      4 => :waiting(Request { command, ticks_left: record.load_le16(ticks_left_at) })
       else => panic("only the kernel writes a header")
     },
   }
@@ -76,8 +86,9 @@ pub fn Header.store(self, edit record: [u8]) {
   record.store_le32(loan_end_at, @loan.end)
   match @progress {
     :idle => record[progress_at] = 0
-    :waiting(command) => {
-      record[progress_at] = 1
+    :waiting(Request { command, ticks_left }) => {
+      record[progress_at] = if ticks_left is none { 1 } else { 4 }
+      if ticks_left is some(left) { record.store_le16(ticks_left_at, left) }
       record.store_le32(request_at, command.operation)
       record.store_le32(request_at + 4, command.argument)
     }
@@ -95,6 +106,7 @@ table ending_code(ending: Ending) -> u8 {
   :completed(_) => 0
   :abandoned    => 1
   :canceled     => 2
+  :timed_out    => 3
 }
 
 // Whether these bytes are a header, and read back as this one.
@@ -110,8 +122,11 @@ pub spec fn Header.is_stored_in(self, bytes: [u8]) -> Bool {
     and bytes.load_le32(loan_end_at) == @loan.end
     and match @progress {
       :idle => bytes[progress_at] == 0
-      :waiting(command) =>
-        bytes[progress_at] == 1 and first == command.operation and second == command.argument
+      :waiting(Request { command, ticks_left }) => bytes[progress_at]
+          == (if ticks_left is none { 1 } else { 4 })
+        and (if ticks_left is some(left) { bytes.load_le16(ticks_left_at) == left })
+        and first == command.operation
+        and second == command.argument
       :running => bytes[progress_at] == 2
       :queued(queued) => bytes[progress_at] == 3
         and bytes[ending_at] == ending_code(queued.ending)

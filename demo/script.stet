@@ -58,6 +58,7 @@ fn play_app(edit kiosk: Kiosk, app: App, words: [Str]) -> Text {
         :completed(value) => "gets {value} from the {device.name}"
         :abandoned => "is told that the {device.name}'s job was abandoned"
         :canceled => "is told that its request to the {device.name} was canceled"
+        :timed_out => "is told that its request to the {device.name} timed out"
       }
 
       return "handler {callback.handler} {news}"
