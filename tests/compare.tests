@@ -1,4 +1,5 @@
-import kernel { AppId, Command, Kernel, Outcome, Refusal, ServiceId }
+import kernel { AppId, Cancellation, Command, Ending, Kernel, Outcome, Refusal }
+import kernel { ServiceId, StopReason }
 import random
 import ./model { Job, Model }
 
@@ -11,7 +12,8 @@ type Step =
   | store(app: AppNumber, address: u32, bytes: List<u8>)
   | lend(app: AppNumber, service: u32, address: u32, size: u32)
   | subscribe(app: AppNumber, service: u32, handler: u32?)
-  | request(app: AppNumber, service: u32, command: Command)
+  | request(app: AppNumber, service: u32, command: Command, limit: u16?)
+  | cancel(app: AppNumber, service: u32)
   | collect(app: AppNumber)
   | crash(app: AppNumber)
   | restart(app: AppNumber)
@@ -19,6 +21,7 @@ type Step =
   | scribble(age: u8, byte: u8)
   | complete(age: u8, value: u32)
   | abandon(service: DeviceNumber)
+  | tick(u32)
 
 // A real kernel and a model that have taken the same steps, and what they've answered.
 type Pair<ram_size> {
@@ -27,7 +30,9 @@ type Pair<ram_size> {
   jobs: List<(kernel.Job, Job)> = [],
   refusals: Set<Refusal> = Set(),
   outcomes: Set<Outcome> = Set(),
-  has_heard_of_abandoning: Bool = false,
+  cancellations: Set<Cancellation> = Set(),
+  reasons: Set<StopReason> = Set(),
+  endings: Set<Ending> = Set(),
 }
 
 fn Pair.new(allotments: [u32; 3], state_sizes: [u32; 4]) -> Pair<ram_size> {
@@ -68,14 +73,22 @@ fn Pair.step(edit self, step: Step) {
       refusal_of(() => @real.subscribe(AppId(app), ServiceId(service), handler)),
       refusal_of(() => @model.subscribe(AppId(app), ServiceId(service), handler)),
     )
-    :request(app, service, command) => @agree(
-      refusal_of(() => @real.request(AppId(app), ServiceId(service), command)),
-      refusal_of(() => @model.request(AppId(app), ServiceId(service), command)),
+    :request(app, service, command, limit) => @agree(
+      refusal_of(() => @real.request(AppId(app), ServiceId(service), command, limit)),
+      refusal_of(() => @model.request(AppId(app), ServiceId(service), command, limit)),
     )
+    :cancel(app, service) => {
+      var real: Cancellation? = none, model: Cancellation? = none
+      real_refusal = refusal_of(() => { real = @real.cancel(AppId(app), ServiceId(service)) })
+      model_refusal = refusal_of(() => { model = @model.cancel(AppId(app), ServiceId(service)) })
+      @agree(real_refusal, model_refusal)
+      expect real == model
+      if real is some(answer) { @cancellations.add(answer) }
+    }
     :collect(app) => {
       callback = @real.next_callback(AppId(app))
       expect callback == @model.next_callback(AppId(app))
-      if callback?.ending == :abandoned { @has_heard_of_abandoning = true }
+      if callback?.ending is some(ending) { @endings.add(ending) }
     }
     :crash(app) => {
       @real.crash(AppId(app))
@@ -112,9 +125,28 @@ fn Pair.step(edit self, step: Step) {
       model = @model.abandon_job(ServiceId(service))
       expect real == @jobs.first_where(((_, job)) => model == job).map(((job, _)) => job)
     }
+    :tick(ticks) => {
+      @real.pass_ticks(ticks)
+      @model.pass_ticks(ticks)
+    }
   }
 
   for app in 0..3 { @compare(AppId(u32(app))) }
+  for service in 0..4 { @compare_status(ServiceId(u32(service))) }
+}
+
+fn Pair.compare_status(edit self, service: ServiceId) {
+  real = @real.status(service)
+  model = @model.status(service)
+  expect real.map(it => (it.job, Int(it.ticks), it.stop))
+    == model.map(((job, ticks, stop)) => (@jobs[job.ticket - 1].0, ticks, stop))
+  if real?.stop is some(reason) { @reasons.add(reason) }
+}
+
+fn Pair.expect_every_answer(self) {
+  expect @refusals == Set.of(Refusal.all) and @outcomes == Set.of(Outcome.all)
+  expect @cancellations == Set.of(Cancellation.all) and @reasons == Set.of(StopReason.all)
+  expect @endings.has(:abandoned) and @endings.has(:canceled) and @endings.has(:timed_out)
 }
 
 fn Pair.compare(edit self, app: AppId) {
@@ -141,12 +173,15 @@ fn likely_step<ram_size>(edit rng: random.Rng, pair: Pair<ram_size>) -> Step {
   allotment = usage.data + usage.free + usage.records
   running = pair.jobs.reversed().find_where(((_, job)) => u32(job.service) == service) else 0
   age = u8.of(running + rng.below(8) / 7) else 0
-  match rng.below(215) {
+  match rng.below(265) {
     0..=9 => :resize(app, u32(rng.below(allotment) >> rng.below(3)))
     10..=13 => :store(app, address, List.filled(rng.below(3), u8.wrap(number)))
     14..=29 => :lend(app, service, address, u32(rng.below(6)))
     30..=54 => :subscribe(app, service, if rng.below(6) == 0 { none } else { number })
-    55..=94 => :request(app, service, Command { operation: number, argument: ~number })
+    55..=94 => {
+      limit = if rng.below(2) == 0 { none } else { u16(likely_count(edit rng, 65_535)) }
+      :request(app, service, Command { operation: number, argument: ~number }, limit)
+    }
     95..=104 => :collect(app)
     105 => :crash(app)
     106..=108 => :restart(app)
@@ -154,15 +189,39 @@ fn likely_step<ram_size>(edit rng: random.Rng, pair: Pair<ram_size>) -> Step {
     145..=164 => :scribble(age, u8.wrap(number))
     165..=199 => :complete(age, number)
     200..=209 => :abandon(u32(rng.below(4)))
+    210..=229 => :cancel(app, service)
+    230..=244 => :collect(app)  // Withdrawn requests add to the callbacks.
+    245..=259 => :tick(u32(likely_count(edit rng, 4_294_967_295)))
     else => :resize(app, address)  // Shrinking is what runs into a loan.
+  }
+}
+
+// A count of ticks. Most are small, so that limits tie, and some are at the edge of 16 or 32 bits.
+fn likely_count(edit rng: random.Rng, largest: Int) -> Int {
+  match rng.below(20) {
+    0 => largest - rng.below(3)
+    1 => min(65_533 + rng.below(6), largest)
+    else => rng.below(5)
   }
 }
 
 test "they agree over long, busy runs, which meet every refusal and outcome" {
   var pair = small_pair(), rng = random.new(each(0..10))
   for _ in 0..5000 { pair.step(likely_step(edit rng, pair)) }
-  expect pair.refusals == Set.of(Refusal.all) and pair.outcomes == Set.of(Outcome.all)
-  expect pair.has_heard_of_abandoning
+  pair.expect_every_answer()
+}
+
+test "passing many ticks at once is the same as passing them singly" {
+  var pair = small_pair(), rng = random.new(each(0..4))
+  for _ in 0..3000 {
+    step = likely_step(edit rng, pair)
+    if step is :tick(ticks) and ticks < 100_000 {
+      for _ in 0..ticks { pair.real.pass_ticks(1) }
+      pair.model.pass_ticks(ticks)
+    } else {
+      pair.step(step)
+    }
+  }
 }
 
 // A step that comes within a byte of what the app has room for, or spans much of its data.
@@ -196,6 +255,5 @@ test "they agree when the apps are large and greedy" {
     )
   }
 
-  expect pair.refusals == Set.of(Refusal.all) and pair.outcomes == Set.of(Outcome.all)
-  expect pair.has_heard_of_abandoning
+  pair.expect_every_answer()
 }

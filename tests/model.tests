@@ -1,7 +1,8 @@
 // A plain kernel that keeps everything in lists and maps on the heap, and only counts the bytes
 // that the real one would use. It shares the real one's types, and none of its code.
 
-import kernel { AppId, Callback, Command, Ending, Outcome, Refusal, ServiceId, Usage }
+import kernel { AppId, Callback, Cancellation, Command, Ending, Outcome, Refusal }
+import kernel { ServiceId, StopReason, Usage }
 
 data Record {
   state: List<u8>,
@@ -9,6 +10,7 @@ data Record {
   loan_start: Int = 0,
   loan_size: Int = 0,
   waiting: Command? = none,
+  runs_out_at: Int? = none,  // This is for the latest request, whether it's waiting or running.
   running_ticket: Int? = none,
 }
 
@@ -21,11 +23,22 @@ data App {
 }
 
 // `line` has every app, in the order of their turns.
-data Service { state_size: Size, line: List<AppId>, job: Job? = none }
+data Service {
+  state_size: Size,
+  line: List<AppId>,
+  job: Job? = none,
+  started_at: Int = 0,
+  reasons_to_stop: List<StopReason> = [],
+}
 
 pub data Job { ticket: Int, service: ServiceId, app: AppId, command: Command }
 
-pub type Model { apps: Map<AppId, App>, services: Map<ServiceId, Service>, tickets: Int }
+pub type Model {
+  apps: Map<AppId, App>,
+  services: Map<ServiceId, Service>,
+  tickets: Int,
+  now: Int = 0,
+}
 
 pub fn Model.new(allotments: [u32], state_sizes: [u32]) -> Model {
   var model = Model { apps: Map(), services: Map(), tickets: 0 }
@@ -47,7 +60,13 @@ pub fn Model.has_crashed(self, app: AppId) -> Bool { @apps[app].has_crashed }
 
 pub fn Model.bytes(self, app: AppId) -> [u8] { @apps[app].bytes }
 
-pub fn Model.restart(edit self, app: AppId) { @apps[app] = App { allotment: @apps[app].allotment } }
+pub fn Model.restart(edit self, app: AppId) {
+  for service in @services.keys() {
+    if @services[service].job?.app == app { @services[service].reasons_to_stop.push(:app_gone) }
+  }
+
+  @apps[app] = App { allotment: @apps[app].allotment }
+}
 
 pub fn Model.crash(edit self, app: AppId) {
   @restart(app)
@@ -113,7 +132,7 @@ pub fn Model.subscribe(edit self, app: AppId, service: ServiceId, handler: u32?)
   if edit @apps[app].records.get(service) is some(record) { record.handler = handler }
 }
 
-pub fn Model.request(edit self, app: AppId, service: ServiceId, command: Command) {
+pub fn Model.request(edit self, app: AppId, service: ServiceId, command: Command, limit: u16?) {
   @admit(app, service)
   if @is_in_progress(app, service) or @apps[app].callbacks.any(callback => callback.0 == service) {
     fail Refusal.busy
@@ -121,6 +140,55 @@ pub fn Model.request(edit self, app: AppId, service: ServiceId, command: Command
 
   @use(app, service)
   @apps[app].records[service].waiting = command
+  @apps[app].records[service].runs_out_at = limit.map(ticks => @now + ticks + 1)
+}
+
+pub fn Model.cancel(edit self, app: AppId, service: ServiceId) -> Cancellation {
+  @admit(app, service)
+  @call_off(app, service, :canceled, :canceled)
+}
+
+fn Model.call_off(
+  edit self,
+  app: AppId,
+  service: ServiceId,
+  ending: Ending,
+  reason: StopReason,
+) -> Cancellation {
+  if not @is_in_progress(app, service) { return :no_request }
+  if @apps[app].records[service].waiting.take() is none {
+    @services[service].reasons_to_stop.push(reason)
+    return :stopping
+  }
+
+  if @apps[app].records[service].handler is not none {
+    @apps[app].callbacks.push((service, ending))
+  }
+
+  :withdrawn
+}
+
+pub fn Model.pass_ticks(edit self, ticks: Int) {
+  var due = List<(Int, u32, u32)>()
+  for id, app in @apps {
+    for service, record in app.records {
+      if record.runs_out_at is some(time) and @now < time <= @now + ticks {
+        due.push((time, u32(service), u32(id)))
+      }
+    }
+  }
+
+  for (_, service, app) in due.sorted() {
+    _ = @call_off(AppId(app), ServiceId(service), :timed_out, :timed_out)
+  }
+
+  @now += ticks
+}
+
+pub fn Model.status(self, id: ServiceId) -> (Job, Int, StopReason?)? {
+  service = @services[id]
+  ticks = min(@now - service.started_at, 4_294_967_295)
+  (try service.job, ticks, service.reasons_to_stop.first())
 }
 
 pub fn Model.next_callback(edit self, app: AppId) -> Callback? {
@@ -140,6 +208,8 @@ pub fn Model.start_job(edit self, service: ServiceId) -> Job? {
   record.running_ticket = @tickets
   job = Job { ticket: @tickets, service, app, command: try record.waiting.take() }
   @services[service].job = job
+  @services[service].started_at = @now
+  @services[service].reasons_to_stop.clear()
   job
 }
 
