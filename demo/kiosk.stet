@@ -40,11 +40,20 @@ pub data Finished { app: App, report: Text?, outcome: Outcome }
 
 // Handles the device's interrupt. It returns none if the device had no job.
 pub fn Kiosk.finish(edit self, device: Device) -> Finished? {
+  @finish_as(device, try @jobs[Int(device)]?.command)
+}
+
+// Ends the valve's pour at this many milliliters, or at what was asked for if that's less.
+pub fn Kiosk.shut_valve(edit self, milliliters: u32) -> Finished? {
+  asked = try @jobs[Int(Device.valve)]?.command
+  @finish_as(:valve, Command { ..asked, argument: min(asked.argument, milliliters) })
+}
+
+// `command` is what the device really did.
+fn Kiosk.finish_as(edit self, device: Device, command: Command) -> Finished? {
   job = try @jobs[Int(device)].take()
-  done = @kernel.enter(
-    job,
-    (edit state, edit buffer) => device.drive(edit state, edit buffer, job.command),
-  )
+  done =
+    @kernel.enter(job, (edit state, edit buffer) => device.drive(edit state, edit buffer, command))
 
   // A job has to be completed even if its app has gone, or the device would stay busy.
   outcome = @kernel.complete(job, done?.value else 0)

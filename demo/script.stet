@@ -1,7 +1,7 @@
 // Plays the lines of a script on a kiosk. README.md lists the commands.
 
-import kernel { Command, Refusal }
-import ./kiosk { App, Device, Kiosk, quoted }
+import kernel { Command, Refusal, StopReason }
+import ./kiosk { App, Device, Finished, Kiosk, quoted }
 
 pub type BadLine = unknown_command | unknown_device(Text) | bad_number(Text)
 
@@ -20,7 +20,10 @@ pub fn play(edit kiosk: Kiosk, line: Str) -> Text {
   if line.is_blank() or line.starts_with("#") { return line }
   words = line.words().list()
   if words is ["memory"] { return App.all.map(app => memory_row(kiosk, app)).join("\n") }
-  answer = if App.from_name(words[0]) is some(app) {
+  answer = if words is ["tick", ticks] {
+    kiosk.kernel.pass_ticks(number(ticks))
+    "ok"
+  } else if App.from_name(words[0]) is some(app) {
     play_app(edit kiosk, app, words[1..]) catch Refusal(refusal) {
       had_fault = refusal is :outside_data and kiosk.kernel.has_crashed(app.id())
       "{if had_fault { "CRASHED" } else { "REFUSED" }}: {refusal}"
@@ -41,15 +44,21 @@ fn play_app(edit kiosk: Kiosk, app: App, words: [Str]) -> Text {
     ["resize", size] => kernel.resize_data(id, number(size))
     ["write", address, ..] => kernel.store(id, number(address), words[2..].join(" "))
     ["read", address, size] => {
-      var bytes = List.filled(u16.of(number(size)) else fail BadLine.bad_number(size), u8(0))
+      var bytes = List.filled(short_number(size), u8(0))
       kernel.load(id, number(address), edit bytes)
       return quoted(bytes)
     }
     ["lend", name, address, size] => kernel.lend(id, service(name), number(address), number(size))
     ["subscribe", name, handler] => kernel.subscribe(id, service(name), number(handler))
     ["unsubscribe", name] => kernel.subscribe(id, service(name), none)
-    ["request", name, argument] => {
-      kernel.request(id, service(name), Command { operation: 0, argument: number(argument) })
+    ["request", name, argument] => kernel.request(id, service(name), command(argument))
+    ["request", name, argument, "within", limit] => {
+      kernel.request(id, service(name), command(argument), short_number(limit))
+    }
+    ["cancel", name] => return match kernel.cancel(id, service(name)) {
+      :withdrawn => "withdrawn"
+      :stopping => "stopping"
+      :no_request => "it has no request"
     }
     ["collect"] => {
       callback = kernel.next_callback(id) else return "no callback"
@@ -79,17 +88,14 @@ fn play_device(edit kiosk: Kiosk, device: Device, words: [Str]) -> Text {
       app = kiosk.start(device) else return "nobody is waiting"
       "serves {app.name}"
     }
-    ["finish"] => {
-      finished = kiosk.finish(device) else return "it has no job"
-      name = finished.app.name
-      fate = match finished.outcome {
-        :queued => "a callback is queued for {name}"
-        :not_subscribed => "{name} isn't subscribed"
-        :stale => "DROPPED: it was for an earlier life of {name}"
-        :not_running => panic("the kiosk completes each job once")
-      }
-
-      if finished.report is some(report) { "{report}; {fate}" } else { fate }
+    ["finish"] => describe(kiosk.finish(device) else return "it has no job")
+    ["shut", milliliters] if device is :valve => {
+      describe(kiosk.shut_valve(number(milliliters)) else return "it has no job")
+    }
+    ["status"] => {
+      status = kiosk.kernel.status(device.id()) else return "it has no job"
+      serving = "serving {App.all[u32(status.job.app)].name} for {status.ticks} ticks"
+      if status.stop is some(reason) { "{serving}; STOP: {explain(reason)}" } else { serving }
     }
     ["reset"] => {
       app = kiosk.reset(device) else return "it has no job"
@@ -98,6 +104,28 @@ fn play_device(edit kiosk: Kiosk, device: Device, words: [Str]) -> Text {
     else => fail BadLine.unknown_command
   }
 }
+
+fn describe(finished: Finished) -> Text {
+  name = finished.app.name
+  fate = match finished.outcome {
+    :queued => "a callback is queued for {name}"
+    :not_subscribed => "{name} isn't subscribed"
+    :stale => "DROPPED: it was for an earlier life of {name}"
+    :not_running => panic("the kiosk completes each job once")
+  }
+
+  if finished.report is some(report) { "{report}; {fate}" } else { fate }
+}
+
+table explain(reason: StopReason) -> Str {
+  :canceled  => "canceled"
+  :timed_out => "timed out"
+  :app_gone  => "the app has gone"
+}
+
+fn command(argument: Str) -> Command { Command { operation: 0, argument: number(argument) } }
+
+fn short_number(word: Str) -> u16 { u16.of(number(word)) else fail BadLine.bad_number(word) }
 
 fn number(word: Str) -> u32 {
   wide = word.to_u64() else fail BadLine.bad_number(word)

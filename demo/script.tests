@@ -11,9 +11,19 @@ expect answer(["valve open"]) fails BadLine.unknown_command
 expect answer(["payment request toaster 1"]) fails BadLine.unknown_device("toaster")
 expect answer(["payment resize 4294967296"]) fails BadLine.bad_number("4294967296")
 expect answer(["payment read 0 65536"]) fails BadLine.bad_number("65536")
+expect answer(["payment request reader 50 within 65536"]) fails BadLine.bad_number("65536")
+expect answer(["payment request reader 50 within"]) fails BadLine.unknown_command
+expect answer(["payment cancel toaster"]) fails BadLine.unknown_device("toaster")
+expect answer(["tick 4294967296"]) fails BadLine.bad_number("4294967296")
+expect answer(["tick"]) fails BadLine.unknown_command
+expect answer(["valve shut 4294967296"]) fails BadLine.bad_number("4294967296")
+expect answer(["reader shut 5"]) fails BadLine.unknown_command
 
 expect answer(["valve start"]) == "nobody is waiting"
 expect answer(["valve finish"]) == "it has no job"
+expect answer(["valve shut 5"]) == "it has no job"
+expect answer(["tick 4294967295"]) == "ok"
+expect answer(["payment crash", "payment cancel reader"]) == "REFUSED: the app has crashed"
 expect answer(["payment lend reader 0 1"]) == "REFUSED: that isn't inside the app's data"
 expect answer(["payment read 0 1"]) == "CRASHED: that isn't inside the app's data"
 
@@ -39,4 +49,28 @@ test "resetting a device abandons its job, and the app is told" {
 test "resetting one device leaves another's job running" {
   poured = answer(["metering request valve 5", "valve start", "reader reset", "valve finish"])
   expect poured == "poured 5 ml, 5 ml in all; metering isn't subscribed"
+}
+
+test "a status shows why its job should stop" {
+  (line, shown) = each(
+    ("tick 30", "30 ticks"),
+    ("tick 31", "31 ticks; STOP: timed out"),
+    ("metering cancel valve", "0 ticks; STOP: canceled"),
+    ("metering restart", "0 ticks; STOP: the app has gone"),
+  )
+
+  status = answer(["metering request valve 5 within 30", "valve start", line, "valve status"])
+  expect status == "serving metering for {shown}"
+}
+
+test "shutting the valve never pours more than was asked for" {
+  (shut_at, poured) = each((0, 0), (4, 4), (5, 5), (6, 5), (4_294_967_295, 5))
+  expect answer(["metering request valve 5", "valve start", "valve shut {shut_at}"])
+    == "poured {poured} ml, {poured} ml in all; metering isn't subscribed"
+}
+
+test "shutting the valve frees it, even if its app has gone" {
+  lines = ["metering request valve 5", "valve start", "metering crash", "valve shut 2"]
+  expect answer(lines) == "DROPPED: it was for an earlier life of metering"
+  expect answer(lines.list() + ["valve start"]) == "nobody is waiting"
 }
