@@ -5,7 +5,7 @@ pub const header_size = 24
 
 // Where each part of a header is. Only a waiting request has `ticks_left`, and only a queued
 // callback has an ending, so they share their place.
-const is_subscribed_at = 0
+const flags_at = 0
 const progress_at = 1
 const ticks_left_at = 2
 const ending_at = 2
@@ -13,6 +13,10 @@ const handler_at = 4
 const loan_start_at = 8
 const loan_end_at = 12
 const request_at = 16
+
+// The flags. A fifth code for progress would do for a limit, but it makes every request slower.
+const is_subscribed: u8 = 1
+const has_limit: u8 = 2
 
 // A service's position among those that the kernel was made with.
 pub type ServiceId = distinct u32
@@ -51,25 +55,26 @@ pub fn Header.load(record: [u8]) -> Header {
 
   first = record.load_le32(request_at)
   second = record.load_le32(request_at + 4)
-  command = Command { operation: first, argument: second }
+  flags = record[flags_at]
   Header {
-    handler: if record[is_subscribed_at] == 0 { none } else { record.load_le32(handler_at) },
+    handler: if (flags & is_subscribed) == 0 { none } else { record.load_le32(handler_at) },
     loan: Loan { start: record.load_le32(loan_start_at), end: record.load_le32(loan_end_at) },
     progress: match record[progress_at] {
       0 => :idle
-      1 => :waiting(Request { command })
+      1 => :waiting(Request {
+        command: Command { operation: first, argument: second },
+        ticks_left: if (flags & has_limit) == 0 { none } else { record.load_le16(ticks_left_at) },
+      })
       2 => :running
       3 => :queued(Queued {
         ending: match record[ending_at] {
           0 => :completed(first)
           1 => :abandoned
           2 => :canceled
-          3 => :timed_out
-          else => panic("only the kernel writes an ending")
+          else => :timed_out
         },
         next: ServiceId(second),
       })
-      4 => :waiting(Request { command, ticks_left: record.load_le16(ticks_left_at) })
       else => panic("only the kernel writes a header")
     },
   }
@@ -80,15 +85,19 @@ pub fn Header.store(self, edit record: [u8]) {
   claim @is_stored_in(record[..header_size])
   claim record[header_size..] == (old record)[header_size..]
 
-  record[is_subscribed_at] = if @handler is none { 0 } else { 1 }
+  record[flags_at] = if @handler is none { 0 } else { is_subscribed }
   if @handler is some(handler) { record.store_le32(handler_at, handler) }
   record.store_le32(loan_start_at, @loan.start)
   record.store_le32(loan_end_at, @loan.end)
   match @progress {
     :idle => record[progress_at] = 0
     :waiting(Request { command, ticks_left }) => {
-      record[progress_at] = if ticks_left is none { 1 } else { 4 }
-      if ticks_left is some(left) { record.store_le16(ticks_left_at, left) }
+      record[progress_at] = 1
+      if ticks_left is some(left) {
+        record[flags_at] |= has_limit
+        record.store_le16(ticks_left_at, left)
+      }
+
       record.store_le32(request_at, command.operation)
       record.store_le32(request_at + 4, command.argument)
     }
@@ -116,14 +125,14 @@ pub spec fn Header.is_stored_in(self, bytes: [u8]) -> Bool {
   if bytes.size != header_size { return false }
   first = bytes.load_le32(request_at)
   second = bytes.load_le32(request_at + 4)
-  (bytes[is_subscribed_at] == 0) == (@handler is none)
+  ((bytes[flags_at] & is_subscribed) == 0) == (@handler is none)
     and (if @handler is some(handler) { bytes.load_le32(handler_at) == handler })
     and bytes.load_le32(loan_start_at) == @loan.start
     and bytes.load_le32(loan_end_at) == @loan.end
     and match @progress {
       :idle => bytes[progress_at] == 0
-      :waiting(Request { command, ticks_left }) => bytes[progress_at]
-          == (if ticks_left is none { 1 } else { 4 })
+      :waiting(Request { command, ticks_left }) => bytes[progress_at] == 1
+        and ((bytes[flags_at] & has_limit) == 0) == (ticks_left is none)
         and (if ticks_left is some(left) { bytes.load_le16(ticks_left_at) == left })
         and first == command.operation
         and second == command.argument
