@@ -5,7 +5,7 @@ pub module
 
 import ./layout { Extent, Layout, Service }
 import ./process { Notice, Process, count_up }
-import ./record { Header, Loan, Request }
+import ./record { Header, Loan, Request, Stage }
 
 pub type Callback = process.Callback
 pub type Command = record.Command
@@ -215,6 +215,24 @@ pub type Kernel<ram_size, app_count, service_count> {
     }
   }
 
+  // Only the calls that are named here move a request on. Each says which one, and how.
+  claim every pub method except [
+    request,
+    cancel,
+    pass_ticks,
+    start_job,
+    complete,
+    abandon_job,
+    next_callback,
+    subscribe,
+  ] {
+    every app in 0..@slots.size {
+      every service in 0..@devices.size {
+        if @lives_on(app, old self) { @stage(app, service) == (old self).stage(app, service) }
+      }
+    }
+  }
+
   // Only starting a job sets a request running, so no app is left busy with no job to complete.
   claim every pub method except [start_job] {
     every app in 0..@slots.size {
@@ -236,7 +254,14 @@ pub type Kernel<ram_size, app_count, service_count> {
     every at, device in @devices { device.watch == (old @devices)[at].watch }
   }
 
-  // It's then over for good, even if the same app asks for the same thing again.
+  // The first reason to stop a job stays until the job ends.
+  claim every pub method except [start_job, complete, abandon_job] {
+    every service in 0..@devices.size {
+      if (old self).reason_to_stop(service) is some(why) { @reason_to_stop(service) == why }
+    }
+  }
+
+  // A job that has ended is over for good, even if the same app asks for the same thing again.
   claim every pub method {
     every at, device in @devices { device.jobs_over() >= (old @devices)[at].jobs_over() }
   }
@@ -438,6 +463,12 @@ pub fn Kernel.subscribe(edit self, app: AppId, service: ServiceId, handler: u32?
     }
   }
 
+  claim if succeeds {
+    was = (old self).stage(u32(app), u32(service))
+    now = if handler is none and was is :ended(_) { :idle } else { was }
+    @moved_only(u32(app), u32(service), now, old self)
+  }
+
   known = @service(service)
   @as_app(app, (edit process, edit memory) => process.subscribe(edit memory, known, handler))
 }
@@ -472,6 +503,10 @@ pub fn Kernel.request(
     }
   }
 
+  claim if succeeds {
+    @moved_only(u32(app), u32(service), :waiting(Request { command, ticks_left: limit }), old self)
+  }
+
   known = @service(service)
   request = Request { command, ticks_left: limit }
   @as_app(app, (edit process, edit memory) => process.request(edit memory, known, request))
@@ -479,6 +514,37 @@ pub fn Kernel.request(
 
 // Withdraws the app's request if it's still waiting, or asks its job to stop if that's running.
 pub fn Kernel.cancel(edit self, app: AppId, service: ServiceId) -> Cancellation fails Refusal {
+  spec me = Int(u32(app))
+  spec line = Int(u32(service))
+  claim @changed_only(app, old self)
+  claim if line >= service_count {
+    fails :no_such_service
+  } else if (old self).has_crashed(app) {
+    fails :crashed
+  } else {
+    succeeds
+      and (result is :withdrawn) == (old self).is_waiting(me, line)
+      and (result is :stopping) == (old self).is_serving(me, line)
+  }
+
+  claim if fails or result is :no_request { identical(self, old self) }
+  claim if succeeds and result is :withdrawn {
+    before = (old self).header(me, line)
+    told = if before.handler is none { [] } else { [Notice { service, ending: :canceled }] }
+    @moved_only(me, line, before.stage_after(:canceled), old self)
+      and @callbacks(me) == (old self).callbacks(me) + told
+      and (before.handler is not none or @has_callback(me) == (old self).has_callback(me))
+      and @usage(app) == (old self).usage(app)
+      and @devices == old @devices
+  }
+
+  claim if succeeds and result is :stopping {
+    was = (old @devices)[line].watch
+    @left_alone(me, old self)
+      and @devices[line].watch == Watch { ..was, stop: was.stop else :canceled }
+      and every at, device in @devices { at == line or device == (old @devices)[at] }
+  }
+
   known = @service(service)
   if @has_crashed(app) { fail Refusal.crashed }
   if @in_app(app, (edit process, edit memory) => process.withdraw(edit memory, known.id)) {
@@ -500,6 +566,8 @@ pub fn Kernel.next_callback(edit self, app: AppId) -> Callback? {
   claim if result is some(Callback { service, handler, ending }) {
     (old self).callbacks(u32(app)) == [Notice { service, ending }] + @callbacks(u32(app))
       and @header(u32(app), u32(service)).handler == handler
+      and (old self).stage(u32(app), u32(service)) == :ended(ending)
+      and @moved_only(u32(app), u32(service), :idle, old self)
   } else {
     identical(self, old self)
   }
@@ -589,6 +657,8 @@ pub fn Kernel.start_job(edit self, service: ServiceId) -> Job? {
     job = Job { service, app, command: request.command, life, number: device.jobs_started }
     watch = Watch { ticks_left: request.ticks_left }
     device = Device { ..device, job, watch, jobs_started: count_up(job.number), next_turn: turn }
+    prove @changed_only(app, old self)
+    prove every other in 0..app_count { @has_same_contents(other, old self) }
     return job
   }
 
@@ -663,6 +733,8 @@ pub fn Kernel.complete(edit self, job: Job, value: u32) -> Outcome {
           }
   }
 
+  claim if result is :queued | :not_subscribed { @has_ended(job, :completed(value), old self) }
+
   if not @is_running(job) { return :not_running }
   @end_job(job, :completed(value))
 }
@@ -700,6 +772,10 @@ pub fn Kernel.abandon_job(edit self, service: ServiceId) -> Job? {
     }
   }
 
+  claim if result is some(job) and not (old self).is_from_an_ended_life(job) {
+    @has_ended(job, :abandoned, old self)
+  }
+
   job = try @device(service).job
   _ = @end_job(job, :abandoned)
   job
@@ -707,6 +783,13 @@ pub fn Kernel.abandon_job(edit self, service: ServiceId) -> Job? {
 
 // Reports on the service's job, if it has one.
 pub fn Kernel.status(self, service: ServiceId) -> Status? {
+  spec line = Int(u32(service))
+  claim line < service_count  // With any other id, the call doesn't return.
+  claim result?.job == @devices[line].job
+  claim if result is some(status) {
+    status.ticks == @devices[line].watch.ticks and status.stop == @reason_to_stop(line)
+  }
+
   job = try @device(service).job
   watch = @device(service).watch
   stop = if watch.stop is none and @is_stale(job) { :app_gone } else { watch.stop }
@@ -716,11 +799,34 @@ pub fn Kernel.status(self, service: ServiceId) -> Status? {
 // Tells the kernel that this many ticks have passed, which does the same as passing them singly. It
 // has no clock that could overflow, so the host can go on calling this forever.
 pub fn Kernel.pass_ticks(edit self, ticks: u32) {
+  claim every app in 0..app_count { @app_is_later(app, ticks, old self) }
+  claim every service in 0..service_count { @device_is_later(service, ticks, old self) }
+
+  @pass_ticks_for_apps(ticks)
+  @pass_ticks_for_jobs(ticks)
+}
+
+fn Kernel.pass_ticks_for_apps(edit self, ticks: u32) {
+  claim every app in 0..app_count { @app_is_later(app, ticks, old self) }
+  claim @devices == old @devices
+
   for app in 0..app_count {
+    invariant @devices == old @devices
+    invariant every other in 0..app { @app_is_later(other, ticks, old self) }
+    invariant every other in app..app_count { @left_alone(other, old self) }
+
     @in_app(AppId(u32(app)), (edit process, edit memory) => process.pass_ticks(edit memory, ticks))
   }
+}
+
+fn Kernel.pass_ticks_for_jobs(edit self, ticks: u32) {
+  claim identical(@slots, old @slots) and @ram == old @ram
+  claim every service in 0..service_count { @device_is_later(service, ticks, old self) }
 
   for service in 0..service_count {
+    invariant every other in 0..service { @device_is_later(other, ticks, old self) }
+    invariant every other in service..service_count { @devices[other] == (old @devices)[other] }
+
     job = @devices[service].job else continue
     has_app_gone = @is_stale(job)
     @devices[service].watch.pass_ticks(ticks, has_app_gone)
@@ -930,6 +1036,96 @@ internal spec fn Kernel.waiting(self, app: Int, service: Int) -> Request? {
   if @header(app, service).progress is :waiting(request) { request } else { none }
 }
 
+internal spec fn Kernel.stage(self, app: Int, service: Int) -> Stage {
+  @header(app, service).stage()
+}
+
+// An app's queue has one callback for each of its requests that has ended, and no others.
+internal proof fn Kernel.count_callbacks(self, app: Int, service: ServiceId) {
+  require 0 <= app < app_count and u32(service) < service_count
+  claim @callbacks(app).count(it => it.service == service)
+    == if @stage(app, u32(service)) is :ended(_) { 1 } else { 0 }
+
+  @slots[app].process.count_callbacks(@memory(app), service)
+}
+
+// Whether the app's request to this service is at that stage, and its others are as they were.
+internal spec fn Kernel.moved_only(
+  self,
+  app: Int,
+  service: Int,
+  stage: Stage,
+  before: Kernel<ram_size, app_count, service_count>,
+) -> Bool {
+  every at in 0..service_count {
+    @stage(app, at) == if at == service { stage } else { before.stage(app, at) }
+  }
+}
+
+// Whether the job's request has ended in this way, and its app's others are as they were.
+pub spec fn Kernel.has_ended(
+  self,
+  job: Job,
+  ending: Ending,
+  before: Kernel<ram_size, app_count, service_count>,
+) -> Bool {
+  (app, service) = (u32(job.app), u32(job.service))
+  @moved_only(app, service, before.header(app, service).stage_after(ending), before)
+}
+
+// Why the service's job should be stopped, if it has a job and there's a reason.
+pub spec fn Kernel.reason_to_stop(self, service: Int) -> StopReason? {
+  job = try @devices[service].job
+  if @devices[service].watch.stop is some(why) { return why }
+  if @is_from_an_ended_life(job) { :app_gone } else { none }
+}
+
+// Whether the app is as that many ticks leave it. They only touch its requests and its callbacks.
+pub spec fn Kernel.app_is_later(
+  self,
+  app: Int,
+  ticks: Int,
+  before: Kernel<ram_size, app_count, service_count>,
+) -> Bool {
+  (now, was) = (@slots[app], before.slots[app])
+  now.start == was.start
+    and now.end == was.end
+    and @lives_on(app, before)
+    and now.process.layout.is_divided_as(was.process.layout)
+    and now.process.layout.keeps_contents(@memory(app), was.process.layout, before.memory(app))
+    and now.process.has_queued_timeouts(ticks, was.process)
+    and every service in 0..service_count {
+      @header(app, service).is_later(ticks, before.header(app, service))
+    }
+}
+
+// Likewise for a service. Its job ages, and is asked to stop if its limit runs out before any other
+// reason has arisen.
+pub spec fn Kernel.device_is_later(
+  self,
+  service: Int,
+  ticks: Int,
+  before: Kernel<ram_size, app_count, service_count>,
+) -> Bool {
+  (now, was) = (@devices[service], before.devices[service])
+  if was.job is none { return now == was }
+  now == Device { ..was, watch: now.watch }
+    and now.watch.ticks == min(was.watch.ticks + ticks, 4_294_967_295)
+    and if was.watch.ticks_left is some(left) {
+      if ticks > left {
+        now.watch.ticks_left is none
+          and now.watch.stop
+            == if before.reason_to_stop(service) is none { :timed_out } else { was.watch.stop }
+      } else {
+        now.watch.ticks_left is some(rest)
+          and rest == left - ticks
+          and now.watch.stop == was.watch.stop
+      }
+    } else {
+      now.watch.ticks_left is none and now.watch.stop == was.watch.stop
+    }
+}
+
 // How many apps get their turn on the service before this one, if they're all waiting.
 pub spec fn Kernel.place_in_line(self, app: Int, service: Int) -> Int {
   first = @devices[service].next_turn
@@ -942,6 +1138,11 @@ pub spec fn Kernel.has_callback(self, app: Int) -> Bool {
 
 // Whether this is the job that its service has started, and that hasn't yet ended.
 pub spec fn Kernel.is_current(self, job: Job) -> Bool { @devices.get(u32(job.service))?.job == job }
+
+// Whether the service's job is for the app's present life.
+pub spec fn Kernel.is_serving(self, app: Int, service: Int) -> Bool {
+  @devices[service].job is some(job) and u32(job.app) == app and not @is_from_an_ended_life(job)
+}
 
 pub spec fn Kernel.is_over(self, job: Job) -> Bool {
   @devices.get(u32(job.service)) is some(device) and job.number < device.jobs_over()

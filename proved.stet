@@ -3,6 +3,7 @@
 
 import ./kernel { AppId, Command, Job, Kernel, Refusal, ServiceId }
 import ./process
+import ./record { Request }
 
 pub type Board = Kernel<32768, 3, 3>
 
@@ -21,7 +22,8 @@ pub type Step =
   | store(address: u32, bytes: List<u8>)
   | lend(service: ServiceId, address: u32, size: u32)
   | subscribe(service: ServiceId, handler: u32?)
-  | request(service: ServiceId, command: Command)
+  | request(service: ServiceId, command: Command, limit: u16?)
+  | cancel(ServiceId)
   | next_callback
   | crash
   | restart
@@ -29,6 +31,11 @@ pub type Step =
   | enter(job: Job, byte: u8)
   | complete(job: Job, value: u32)
   | abandon_job(ServiceId)
+  | pass_ticks(u32)
+
+fn Step.ticks(self) -> u32 {
+  if self is :pass_ticks(ticks) { ticks } else { 0 }
+}
 
 // Takes one step, and carries on if it's refused. If that abandons a job, it returns the job.
 pub inline fn take_step(edit board: Board, app: AppId, step: Step) -> Job? {
@@ -36,7 +43,9 @@ pub inline fn take_step(edit board: Board, app: AppId, step: Step) -> Job? {
   claim terminates
   claim every other in 0..3 {
     if not (Turn { app, step }).is_about(AppId(u32(other))) {
-      (board.has_same_means(other, old board) or result?.app == AppId(u32(other)))
+      (board.has_same_means(other, old board)
+          or result?.app == AppId(u32(other))
+          or not outlasts(old board, other, step.ticks()))
         and every service in 0..3 {
           if (old board).can_request(other, service) { board.can_request(other, service) }
         }
@@ -47,11 +56,16 @@ pub inline fn take_step(edit board: Board, app: AppId, step: Step) -> Job? {
     if step != :start_job(ServiceId(u32(service))) {
       every other in 0..3 {
         board.place_in_line(other, service) == (old board).place_in_line(other, service)
-          and if board.lives_on(other, old board) and (old board).is_waiting(other, service) {
-            board.waiting(other, service) == (old board).waiting(other, service)
-          }
       }
     }
+  }
+
+  claim every other in 0..3 {
+    every service in 0..3 {
+      (Turn { app, step }).explains(other, service, board, old board)
+    }
+  } by {
+    cases step
   }
 
   match step {
@@ -63,7 +77,8 @@ pub inline fn take_step(edit board: Board, app: AppId, step: Step) -> Job? {
     :store(address, bytes) => board.store(app, address, bytes) catch _ {}
     :lend(service, address, size) => board.lend(app, service, address, size) catch _ {}
     :subscribe(service, handler) => board.subscribe(app, service, handler) catch _ {}
-    :request(service, command) => board.request(app, service, command) catch _ {}
+    :request(service, command, limit) => board.request(app, service, command, limit) catch _ {}
+    :cancel(service) => _ = board.cancel(app, service) catch _ {}
     :next_callback => _ = board.next_callback(app)
     :crash => board.crash(app)
     :restart => board.restart(app)
@@ -74,6 +89,7 @@ pub inline fn take_step(edit board: Board, app: AppId, step: Step) -> Job? {
     })
     :complete(job, value) => _ = board.complete(job, value)
     :abandon_job(service) => return board.abandon_job(service)
+    :pass_ticks(ticks) => board.pass_ticks(ticks)
   }
 
   none
@@ -82,8 +98,43 @@ pub inline fn take_step(edit board: Board, app: AppId, step: Step) -> Job? {
 // A step, and the app that takes it. A driver's steps name their own app or service instead.
 pub data Turn { app: AppId, step: Step }
 
+// Whether the turn accounts for the stage that the app's request to the service has got to.
+spec fn Turn.explains(self, app: Int, service: Int, board: Board, before: Board) -> Bool {
+  header = before.header(app, service)
+  (now, was) = (board.stage(app, service), header.stage())
+  if not board.lives_on(app, before) { return now is :idle }
+  is_own = u32(@app) == app
+  match @step {
+    :request(id, command, limit) if is_own and u32(id) == service and was is :idle =>
+      now is :idle or now == :waiting(Request { command, ticks_left: limit })
+    :cancel(id) if is_own and u32(id) == service and was is :waiting(_) =>
+      now == header.stage_after(:canceled)
+    :pass_ticks(ticks) => board.header(app, service).is_later(ticks, header)
+    :start_job(id) if u32(id) == service and was is :waiting(_) => now == was or now is :running
+    :complete(job, value)
+      if u32(job.app) == app
+        and u32(job.service) == service
+        and before.is_current(job)
+        and not before.is_from_an_ended_life(job) =>
+          was is :running and now == header.stage_after(:completed(value))
+    :abandon_job(id) if u32(id) == service and before.is_serving(app, service) =>
+      was is :running and now == header.stage_after(:abandoned)
+    :next_callback if is_own and was is :ended(_) => now == was or now is :idle
+    :subscribe(id, none) if is_own and u32(id) == service and was is :ended(_) => now is :idle
+    else => now == was
+  }
+}
+
+// Whether none of the app's waiting requests would time out in that many ticks.
+spec fn outlasts(board: Board, app: Int, ticks: Int) -> Bool {
+  every service in 0..3 {
+    if board.waiting(app, service)?.ticks_left is some(left) { ticks <= left }
+  }
+}
+
 // A completion meant for an app's earlier life is never delivered after its restart. Whatever the
-// apps and drivers do next, it has no callback until a job from a later life has ended.
+// apps and drivers do next, it has no callback until a job from a later life has ended, except that
+// it can hear `canceled` once it has canceled, and `timed_out` once it has given a limit.
 pub fn hears_nothing_after_restart(edit board: Board, app: AppId, turns: [Turn]) -> Bool {
   spec earlier_life = (old board).life(app)
   proved require u32(app) < 3
@@ -95,14 +146,28 @@ pub fn hears_nothing_after_restart(edit board: Board, app: AppId, turns: [Turn])
 
   life = board.life(app)
   board.restart(app)
+  var has_canceled = false, has_given_limit = false
   for turn in turns {
-    invariant board.life(app) > earlier_life and not board.has_callback(u32(app))
+    invariant board.life(app) > earlier_life
+    invariant every service in 0..3 {
+      match board.stage(u32(app), service) {
+        :waiting(request) => request.ticks_left is none or has_given_limit
+        :ended(:canceled) => has_canceled
+        :ended(:timed_out) => has_given_limit
+        :ended(_) => false
+        :idle | :running => true
+      }
+    }
 
+    if turn.app == app and turn.step is :cancel(_) { has_canceled = true }
+    if turn.app == app and turn.step is :request(_, _, some(_)) { has_given_limit = true }
     abandoned = take_step(edit board, turn.app, turn.step) else continue
     if abandoned.app == app and abandoned.life > life { return true }
   }
 
-  board.next_callback(app) is none
+  callback = board.next_callback(app) else return true
+  (callback.ending is :canceled and has_canceled)
+    or (callback.ending is :timed_out and has_given_limit)
 }
 
 // One app running out of memory never makes another's request fail. If a request would be accepted
@@ -112,6 +177,7 @@ pub fn is_accepted_after_others(
   app: AppId,
   service: ServiceId,
   command: Command,
+  limit: u16?,
   turns: [Turn],
 ) -> Bool {
   proved require u32(app) < 3 and board.can_request(u32(app), u32(service))
@@ -124,7 +190,7 @@ pub fn is_accepted_after_others(
     _ = take_step(edit board, turn.app, turn.step)
   }
 
-  board.request(app, service, command) catch _ { return false }
+  board.request(app, service, command, limit) catch _ { return false }
   true
 }
 
@@ -134,15 +200,18 @@ pub type Call =
   | lend(service: ServiceId, address: u32, size: u32)
   | subscribe(service: ServiceId, handler: u32?)
 
-// Those get the same answer whether or not the other apps have first done anything at all.
+// Those get the same answer whether or not the other apps have first done anything at all. Time
+// can pass too, short of withdrawing one of the app's own requests, which can end a `busy`.
 pub fn is_answered_as_if_alone(edit board: Board, app: AppId, call: Call, turns: [Turn]) -> Bool {
   proved require u32(app) < 3
   proved require every turn in turns { not turn.is_about(app) }
+  proved require outlasts(board, u32(app), turns.sum(turn => turn.step.ticks()))
   claim result
 
   var alone = copy board
-  for turn in turns {
+  for at, turn in turns {
     invariant board.has_same_means(u32(app), alone)
+    invariant outlasts(board, u32(app), turns[at..].sum(it => it.step.ticks()))
 
     // Like completing one of the app's own jobs, abandoning one can end a refusal as `busy`.
     if take_step(edit board, turn.app, turn.step)?.app == app { return true }
@@ -175,35 +244,43 @@ spec fn Call.expected(self, board: Board, app: AppId) -> Refusal? {
 
 spec fn Turn.is_about(self, app: AppId) -> Bool {
   match @step {
-    :start_job(_) | :abandon_job(_) => false
+    :start_job(_) | :abandon_job(_) | :pass_ticks(_) => false
     :enter(job, _) | :complete(job, _) => job.app == app
     else => @app == app
   }
 }
 
 // A waiting app is served, with the command that it asked for, before any other app is served
-// twice. That holds whatever it and the others do meanwhile, unless it crashes or restarts.
+// twice. That holds whatever it and the others do meanwhile, unless it crashes, restarts or cancels
+// the request, or more ticks pass than are left of its limit.
 pub fn is_served_in_turn(
   edit board: Board,
   app: AppId,
   service: ServiceId,
   command: Command,
+  limit: u16?,
   turns: [Turn],
 ) -> Bool {
   spec me = Int(u32(app))
   spec line = Int(u32(service))
-  proved require me < 3 and line < 3 and board.waiting(me, line)?.command == command
+  proved require me < 3 and line < 3
+  proved require board.waiting(me, line) == Request { command, ticks_left: limit }
   claim result
 
   life = board.life(app)
-  var was_served = [false; 3]
+  var was_served = [false; 3], ticks_left = limit
   for turn in turns {
-    invariant board.waiting(me, line)?.command == command
+    invariant board.waiting(me, line) == Request { command, ticks_left }
     invariant board.life(app) == life and not board.has_crashed(app)
     invariant every other in 0..3 {
       if was_served[other] {
         board.place_in_line(other, line) > board.place_in_line(me, line)
       }
+    }
+
+    if turn.app == app and turn.step == :cancel(service) { break }
+    if ticks_left is some(left) {
+      ticks_left = some(u16.of(Int(left) - turn.step.ticks()) else break)
     }
 
     if turn.step is :start_job(started) and started == service {
@@ -324,6 +401,8 @@ fn hears_in(edit board: Board, job: Job, turn: Turn) -> Bool {
   }
 
   prove if board.lives_on(me, old board) { untold(board, job) == untold(old board, job) } by {
+    board.count_callbacks(me, job.service)
+    (old board).count_callbacks(me, job.service)
     cases turn.step
   }
 
@@ -346,7 +425,8 @@ spec fn is_last_request(board: Board, job: Job) -> Bool {
 // Whether the job's app unsubscribes from its service, or asks it for something else.
 spec fn Turn.moves_on_from(self, job: Job) -> Bool {
   match @step {
-    :subscribe(service, none) | :request(service, _) => @app == job.app and service == job.service
+    :subscribe(service, none) | :request(service, _, _) =>
+      @app == job.app and service == job.service
     else => false
   }
 }
@@ -418,12 +498,18 @@ pub fn survives(edit board: Board, app: AppId, step: Step) {
 }
 
 // Nor can a load of any size, or the host's reports. Like every step, they end and use no heap.
-pub fn survives_reading(edit board: Board, app: AppId, address: u32, edit into: [u8]) {
-  proved require u32(app) < 3
+pub fn survives_reading(
+  edit board: Board,
+  app: AppId,
+  service: ServiceId,
+  address: u32,
+  edit into: [u8],
+) {
+  proved require u32(app) < 3 and u32(service) < 3
   claim never panics
   claim never allocates
   claim terminates
 
   board.load(app, address, edit into) catch _ {}
-  _ = (board.usage(app), board.life(app), board.has_crashed(app))
+  _ = (board.usage(app), board.life(app), board.has_crashed(app), board.status(service))
 }

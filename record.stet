@@ -144,13 +144,50 @@ pub spec fn Header.is_stored_in(self, bytes: [u8]) -> Bool {
     }
 }
 
+// How far a request has got. It's a header's progress, without the ring's link.
+pub type Stage = idle | waiting(Request) | running | ended(Ending)
+
+pub spec fn Header.stage(self) -> Stage {
+  match @progress {
+    :idle => :idle
+    :waiting(request) => :waiting(request)
+    :running => :running
+    :queued(queued) => :ended(queued.ending)
+  }
+}
+
+// The stage that the request is at once it has ended in this way.
+pub spec fn Header.stage_after(self, ending: Ending) -> Stage {
+  if @handler is none { :idle } else { :ended(ending) }
+}
+
 // Whether this is the same header, but for where its callback links to.
 pub spec fn Header.is_relinked(self, before: Header) -> Bool {
+  @handler == before.handler and @loan == before.loan and @stage() == before.stage()
+}
+
+// On which tick from now the request times out, if it's waiting and has a limit. Otherwise this is
+// more ticks than can pass in one call.
+pub spec fn Header.times_out_on(self) -> Int {
+  if @progress is :waiting(request) and request.ticks_left is some(left) {
+    left + 1
+  } else {
+    1 << 32
+  }
+}
+
+// Whether this is what that many ticks make of the earlier header.
+pub spec fn Header.is_later(self, ticks: Int, before: Header) -> Bool {
   @handler == before.handler
     and @loan == before.loan
-    and if before.progress is :queued(_) {
-      @progress is :queued(_)
+    and if before.times_out_on() <= ticks {
+      @stage() == before.stage_after(:timed_out)
+    } else if before.progress is :waiting(was) and was.ticks_left is some(left) {
+      @progress is :waiting(now)
+        and now.command == was.command
+        and now.ticks_left is some(rest)
+        and rest == left - ticks
     } else {
-      @progress == before.progress
+      @stage() == before.stage()
     }
 }
