@@ -1,7 +1,7 @@
 // Laws about whole runs of the kernel. This file is only here for its proofs, and can't be imported
 // by the package's users. A proof is for one size of kernel at a time, so these use a kiosk's.
 
-import ./kernel { AppId, Command, Job, Kernel, Refusal, ServiceId }
+import ./kernel { AppId, Command, Ending, Job, Kernel, Refusal, ServiceId }
 import ./process
 import ./record { Request }
 
@@ -424,11 +424,15 @@ spec fn is_last_request(board: Board, job: Job) -> Bool {
 
 // Whether the job's app unsubscribes from its service, or asks it for something else.
 spec fn Turn.moves_on_from(self, job: Job) -> Bool {
-  match @step {
-    :subscribe(service, none) | :request(service, _, _) =>
-      @app == job.app and service == job.service
-    else => false
-  }
+  @unsubscribes(job.app, job.service) or @asks(job.app, job.service)
+}
+
+spec fn Turn.unsubscribes(self, app: AppId, service: ServiceId) -> Bool {
+  @app == app and @step == :subscribe(service, none)
+}
+
+spec fn Turn.asks(self, app: AppId, service: ServiceId) -> Bool {
+  @app == app and @step is :request(id, _, _) and id == service
 }
 
 // How many callbacks from the job's service its app has to come, counting the job's if it's
@@ -436,6 +440,231 @@ spec fn Turn.moves_on_from(self, job: Job) -> Bool {
 spec fn untold(board: Board, job: Job) -> Int {
   queued = board.callbacks(u32(job.app)).count(it => it.service == job.service)
   if board.is_current(job) { queued + 1 } else { queued }
+}
+
+// One request, and what its app and the drivers have seen of it so far.
+pub data Story {
+  app: AppId,
+  service: ServiceId,
+  limit: u16?,
+  ticks: Int = 0,               // How many have passed since it was accepted.
+  starts: Int = 0,              // How many times a driver got it.
+  started_at: Int = 0,          // What `ticks` was then.
+  has_canceled: Bool = false,   // Whether the app canceled it, whatever the answer.
+  was_withdrawn: Bool = false,  // Whether the answer was `withdrawn`.
+  callbacks: Int = 0,           // How many the app has collected from the service.
+  ending: Ending? = none,       // What the last of those said.
+}
+
+// Follows a request through anything at all, short of the app's next request to that service. The
+// turns can stop anywhere, so these claims hold at every point in a run.
+pub fn follow(
+  edit board: Board,
+  app: AppId,
+  service: ServiceId,
+  command: Command,
+  limit: u16?,
+  turns: [Turn],
+) -> Story {
+  spec me = Int(u32(app))
+  spec line = Int(u32(service))
+  proved require me < 3 and board.can_request(me, line)
+  spec is_subscribed = (old board).header(me, line).handler is not none
+  proved require every turn in turns { not turn.asks(app, service) }
+
+  // If the app is told that it was withdrawn, no driver ever got it. Nor does one get it twice.
+  claim result.starts <= 1
+  claim if result.was_withdrawn or result.ending is some(:canceled | :timed_out) {
+    result.starts == 0
+  }
+
+  // It doesn't start after its limit has run out, and doesn't time out sooner.
+  claim if limit is some(ticks) { result.started_at <= ticks }
+  claim if result.ending is some(:timed_out) { result.is_overdue() }
+  claim if board.lives_on(me, old board) and result.starts == 0 and not result.has_canceled {
+    board.is_waiting(me, line) == not result.is_overdue()
+  }
+
+  // Its job is asked to stop exactly when it has been canceled or its limit has run out.
+  claim if board.stage(me, line) is :running { result.is_watched(board) }
+
+  // Once it has ended, however it ended, a subscribed app has one callback, queued or collected.
+  claim result.callbacks + board.callbacks(me).count(it => it.service == service) <= 1
+  claim if board.lives_on(me, old board)
+      and is_subscribed
+      and turns.all(turn => not turn.unsubscribes(app, service)) {
+    result.callbacks + board.callbacks(me).count(it => it.service == service)
+      == if board.stage(me, line) is :waiting(_) | :running { 0 } else { 1 }
+  }
+
+  board.request(app, service, command, limit) catch _ { panic("the app can make this request") }
+  var story = Story { app, service, limit }
+  for at, turn in turns {
+    invariant (story.app, story.service, story.limit) == (app, service, limit)
+    invariant story.fits(board)
+    invariant board.life(app) >= (old board).life(app)
+    invariant if board.lives_on(me, old board) {
+      story.is_accounted_for(board)
+        and if is_subscribed and turns[..at].all(it => not it.unsubscribes(app, service)) {
+          story.is_sure_to_be_told(board)
+        }
+    }
+
+    story.take_turn(edit board, turn)
+  }
+
+  proof board.count_callbacks(me, service)
+  story
+}
+
+// Takes a turn, and notes what the app or a driver sees of the request in it.
+fn Story.take_turn(edit self, edit board: Board, turn: Turn) {
+  proved require @fits(board) and not turn.asks(@app, @service)
+  claim @follows(old self, turn, board, old board)
+
+  match turn.step {
+    :start_job(service) if service == @service => if board.start_job(service)?.app == @app {
+      @starts += 1
+      @started_at = @ticks
+    }
+    :cancel(service) if service == @service and turn.app == @app => {
+      answer = board.cancel(@app, service) catch _ { return }
+      @has_canceled = true
+      if answer is :withdrawn { @was_withdrawn = true }
+    }
+    :next_callback if turn.app == @app => {
+      if board.next_callback(@app) is some(callback) and callback.service == @service {
+        @callbacks += 1
+        @ending = callback.ending
+      }
+    }
+    :pass_ticks(ticks) => {
+      board.pass_ticks(ticks)
+      @ticks += ticks
+    }
+    else => @take_unseen_turn(edit board, turn)
+  }
+}
+
+// Takes any other turn, in which there's nothing to note.
+fn Story.take_unseen_turn(self, edit board: Board, turn: Turn) {
+  proved require @fits(board) and not turn.asks(@app, @service)
+  proved require turn.step is not :pass_ticks(_) and turn.step != :start_job(@service)
+  proved require turn.app != @app
+    or (turn.step is not :next_callback and turn.step != :cancel(@service))
+  claim @follows(self, turn, board, old board)
+
+  spec me = Int(u32(@app))
+  spec line = Int(u32(@service))
+  _ = take_step(edit board, turn.app, turn.step)
+  prove turn.explains(me, line, board, old board)
+  prove board.life(@app) >= (old board).life(@app)
+  prove board.lives_on(me, old board)
+      or board.life(@app) > (old board).life(@app)
+      or board.has_crashed(@app) by {
+    cases turn.step
+  }
+
+  prove if board.lives_on(me, old board)
+      and not turn.unsubscribes(@app, @service)
+      and (old board).header(me, line).handler is not none {
+    board.header(me, line).handler is not none
+  } by {
+    cases turn.step
+  }
+
+  prove if board.stage(me, line) is :running {
+    (old board).stage(me, line) is :running and board.lives_on(me, old board)
+  }
+
+  prove if board.stage(me, line) is :running { board.watch(line) == (old board).watch(line) } by {
+    cases turn.step
+  }
+
+  prove if board.stage(me, line) is :running { board.is_serving(me, line) } by { cases turn.step }
+  prove @fits(board)
+}
+
+spec fn Story.follows(self, earlier: Story, turn: Turn, board: Board, before: Board) -> Bool {
+  (@app, @service, @limit) == (earlier.app, earlier.service, earlier.limit)
+    and @fits(board)
+    and if board.lives_on(u32(@app), before) {
+      (if earlier.is_accounted_for(before) { @is_accounted_for(board) })
+        and if earlier.is_sure_to_be_told(before) and not turn.unsubscribes(@app, @service) {
+          @is_sure_to_be_told(board)
+        }
+    } else {
+      board.life(@app) > before.life(@app)
+        or (board.life(@app) == before.life(@app) and board.has_crashed(@app))
+    }
+}
+
+// Whether what has been seen of the request agrees with the stage that the kernel has it at.
+spec fn Story.fits(self, board: Board) -> Bool {
+  (app, service) = (u32(@app), u32(@service))
+  app < 3
+    and service < 3
+    and 0 <= @starts <= 1
+    and 0 <= @callbacks <= 1
+    and 0 <= @started_at <= @ticks
+    and (if @limit is some(limit) { @started_at <= limit })
+    and (if @was_withdrawn { @starts == 0 })
+    and (if @ending is some(ending) { @callbacks == 1 and @can_end_as(ending) })
+    and match board.stage(app, service) {
+      :waiting(request) => @starts == 0
+        and @callbacks == 0
+        and not @has_canceled
+        and not @was_withdrawn
+        and @has_left(request.ticks_left)
+      :running => @starts == 1
+        and @callbacks == 0
+        and @is_watched(board)
+        and (@is_overdue() or @has_left(board.watch(service).ticks_left))
+      :ended(ending) => @callbacks == 0 and @can_end_as(ending)
+      :idle => true
+    }
+}
+
+spec fn Story.is_overdue(self) -> Bool { @limit is some(limit) and @ticks > limit }
+
+spec fn Story.has_left(self, ticks_left: u16?) -> Bool {
+  if @limit is some(limit) {
+    ticks_left is some(left) and left == limit - @ticks
+  } else {
+    ticks_left is none
+  }
+}
+
+spec fn Story.can_end_as(self, ending: Ending) -> Bool {
+  match ending {
+    :completed(_) | :abandoned => @starts == 1
+    :canceled => @starts == 0 and @was_withdrawn
+    :timed_out => @starts == 0 and @is_overdue()
+  }
+}
+
+// Whether the service's job is this request's, with the right age and a true reason to stop.
+spec fn Story.is_watched(self, board: Board) -> Bool {
+  service = u32(@service)
+  board.is_serving(u32(@app), service)
+    and board.watch(service).ticks == min(@ticks - @started_at, 4_294_967_295)
+    and match board.reason_to_stop(service) {
+      none => not @has_canceled and not @is_overdue()
+      some(:canceled) => @has_canceled
+      some(:timed_out) => @is_overdue()
+      some(:app_gone) => false
+    }
+}
+
+// Whether the request is still waiting, unless there's a reason why not.
+spec fn Story.is_accounted_for(self, board: Board) -> Bool {
+  board.is_waiting(u32(@app), u32(@service)) or @starts == 1 or @has_canceled or @is_overdue()
+}
+
+// Whether the app is subscribed, and has had its callback unless that's still to come.
+spec fn Story.is_sure_to_be_told(self, board: Board) -> Bool {
+  header = board.header(u32(@app), u32(@service))
+  header.handler is not none and (header.progress is not :idle or @callbacks == 1)
 }
 
 // What a driver is passed, or what it leaves there.
