@@ -3,6 +3,7 @@
 import kernel { AppId, Command, Kernel, ServiceId }
 
 const rounds = 200_000
+const limit: u16 = 65_535
 
 // Every app asks every service, each service works through its line, and every app collects.
 fn busy_round<ram, apps, services>(edit kernel: Kernel<ram, apps, services>) -> Int {
@@ -36,6 +37,19 @@ fn refill<ram, apps, services>(edit kernel: Kernel<ram, apps, services>, app: Ap
   for service in 0..services { kernel.lend(app, ServiceId(u32(service)), 0, 16) }
 }
 
+// Times a tick while every app has a request with a limit waiting for every service.
+fn tick_ns<ram, apps, services>(edit kernel: Kernel<ram, apps, services>) -> Int {
+  for app in 0..apps {
+    for service in 0..services {
+      kernel.request(AppId(u32(app)), ServiceId(u32(service)), Command { operation: 1 }, limit)
+    }
+  }
+
+  start = Clock.monotonic()
+  for _ in 0..limit { kernel.pass_ticks(1) }
+  (Clock.monotonic() - start).micros() * 1000 / limit
+}
+
 fn measure<ram, apps, services>(edit kernel: Kernel<ram, apps, services>) {
   var start = Clock.monotonic()
   for round in 0..rounds { refill(edit kernel, AppId(u32(round % apps))) }
@@ -49,6 +63,7 @@ fn measure<ram, apps, services>(edit kernel: Kernel<ram, apps, services>) {
   Console.print("{ram / 1024} KB, {apps} apps, {services} services:")
   Console.print("  {request_ns} ns from a request to its callback, over {callbacks} requests")
   Console.print("  {refill_ns} ns to restart an app and fill its memory")
+  Console.print("  {tick_ns(edit kernel)} ns to pass a tick, with every limit counting down")
 }
 
 fn main() {
