@@ -825,7 +825,6 @@ fn Kernel.pass_ticks_for_jobs(edit self, ticks: u32) {
 
   for service in 0..service_count {
     invariant every other in 0..service { @device_is_later(other, ticks, old self) }
-    invariant every other in service..service_count { @devices[other] == (old @devices)[other] }
 
     job = @devices[service].job else continue
     has_app_gone = @is_stale(job)

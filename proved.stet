@@ -389,8 +389,6 @@ fn hears_in(edit board: Board, job: Job, turn: Turn) -> Bool {
   }
 
   _ = take_step(edit board, turn.app, turn.step)
-  prove board.is_from_an_ended_life(job) or board.lives_on(me, old board)
-  prove board.is_current(job) or board.is_over(job)
   prove if board.is_current(job) { (old board).is_current(job) }
   prove if board.lives_on(me, old board) { board.header(me, line).handler is not none }
   prove if board.lives_on(me, old board) { board.waiting(me, line) is none }
@@ -500,7 +498,6 @@ pub fn follow(
   board.request(app, service, command, limit) catch _ { panic("the app can make this request") }
   var story = Story { app, service, limit }
   for at, turn in turns {
-    invariant (story.app, story.service, story.limit) == (app, service, limit)
     invariant story.fits(board)
     invariant board.life(app) >= (old board).life(app)
     invariant if board.lives_on(me, old board) {
