@@ -161,8 +161,17 @@ pub fn hears_nothing_after_restart(edit board: Board, app: AppId, turns: [Turn])
 
     if turn.app == app and turn.step is :cancel(_) { has_canceled = true }
     if turn.app == app and turn.step is :request(_, _, some(_)) { has_given_limit = true }
-    abandoned = take_step(edit board, turn.app, turn.step) else continue
-    if abandoned.app == app and abandoned.life > life { return true }
+    spec before = board
+    abandoned = take_step(edit board, turn.app, turn.step)
+    if abandoned is some(job) and job.app == app and job.life > life { return true }
+
+    // These steps make the proof quicker.
+    prove every service in 0..3 { turn.explains(u32(app), service, board, before) }
+    prove every service in 0..3 {
+      if turn.step == :abandon_job(ServiceId(u32(service))) {
+        not before.is_serving(u32(app), service)
+      }
+    }
   }
 
   callback = board.next_callback(app) else return true
