@@ -128,7 +128,9 @@ spec fn Turn.explains(self, app: Int, service: Int, board: Board, before: Board)
 // Whether none of the app's waiting requests would time out in that many ticks.
 spec fn outlasts(board: Board, app: Int, ticks: Int) -> Bool {
   every service in 0..3 {
-    if board.waiting(app, service)?.ticks_left is some(left) { ticks <= left }
+    if board.stage(app, service) is :waiting(request) and request.ticks_left is some(left) {
+      ticks <= left
+    }
   }
 }
 
@@ -273,13 +275,13 @@ pub fn is_served_in_turn(
   spec me = Int(u32(app))
   spec line = Int(u32(service))
   proved require me < 3 and line < 3
-  proved require board.waiting(me, line) == Request { command, ticks_left: limit }
+  proved require board.stage(me, line) == :waiting(Request { command, ticks_left: limit })
   claim result
 
   life = board.life(app)
   var was_served = [false; 3], ticks_left = limit
   for turn in turns {
-    invariant board.waiting(me, line) == Request { command, ticks_left }
+    invariant board.stage(me, line) == :waiting(Request { command, ticks_left })
     invariant board.life(app) == life and not board.has_crashed(app)
     invariant every other in 0..3 {
       if was_served[other] {
@@ -478,6 +480,7 @@ pub fn follow(
   proved require me < 3 and board.can_request(me, line)
   spec is_subscribed = (old board).header(me, line).handler is not none
   proved require every turn in turns { not turn.asks(app, service) }
+  claim (result.app, result.service, result.limit) == (app, service, limit)
 
   // If the app is told that it was withdrawn, no driver ever got it. Nor does one get it twice.
   claim result.starts <= 1
