@@ -47,6 +47,7 @@ fn main() {
     match callback.ending {
       :completed(value) => Console.print("handler {callback.handler} gets {value}")  // 7 gets 50
       :abandoned => Console.print("handler {callback.handler} gets no result")
+      :canceled | :timed_out => Console.print("the card was never charged")
     }
   }
 }
@@ -58,17 +59,55 @@ fn main() {
 | | `load`, `store` | Read and write its data. Reaching outside it crashes the app. |
 | | `lend` | Lends a service part of its data. A size of 0 takes it back. |
 | | `subscribe` | Asks for a service's callbacks. `none` unsubscribes. |
-| | `request` | Joins the apps that are waiting for a service. |
-| | `next_callback` | Collects its oldest callback, whose `ending` is `completed(value)` or `abandoned`. |
+| | `request` | Joins the apps that are waiting for a service, with a `limit` in ticks if it wants one. |
+| | `cancel` | Calls its request off. The answer is `withdrawn`, `stopping` or `no_request`. |
+| | `next_callback` | Collects its oldest callback, whose `ending` is `completed(value)`, `abandoned`, `canceled` or `timed_out`. |
 | A driver | `start_job` | Takes up the request of the next app in turn. |
 | | `enter` | Opens the service's state for that app, and the lent buffer. |
+| | `status` | Gives a service's job, the ticks since that started, and any reason to stop it. The host can ask too. |
 | | `complete` | Ends the job and queues the callback. A job has to be completed or abandoned, even if its app has gone. |
 | The host | `crash`, `restart` | End an app's life, and free all that it had. |
+| | `pass_ticks` | Says that time has passed. |
 | | `abandon_job` | Takes a service back from its driver, and returns the job that it was running. |
 | | `usage`, `life`, `has_crashed` | Report on an app. |
 
 An app's call that's refused fails with a `Refusal`: `out_of_memory`, `outside_data`,
 `no_such_service`, `still_lent`, `busy` or `crashed`. Catch it, and pass it back to that app.
+
+### Canceling, and time limits
+
+An app can `cancel` its request, or give it a limit of 0 to 65,535 ticks, as in
+`board.request(payment, reader, command, limit: 30)`. A limit runs out once more than that many ticks
+have passed since the request was accepted. Either way:
+
+- A request that's waiting is withdrawn, and never starts. Its callback says `canceled` or
+  `timed_out`.
+- A job that's running is only asked to stop, since only its driver can stop a device. Its `status`
+  gives the first reason that arose: `canceled`, `timed_out`, or `app_gone` after a crash or
+  restart. It still has to be completed or abandoned, and that's what its callback says.
+
+So the host passes ticks, and looks at each service's status:
+
+```stet
+const longest_pour = 6000  // In ticks, whose length is the host's choice.
+
+fn on_timer(edit board: Kernel<16384, 2, 1>, ticks: u32) {
+  board.pass_ticks(ticks)
+  status = board.status(valve) else return
+  if status.ticks > longest_pour {
+    // The device has run too long, and may have hung.
+    reset_the_valve()
+    _ = board.abandon_job(valve)
+  } else if status.stop is not none {
+    // The app hears how much was really poured.
+    milliliters = shut_the_valve()
+    _ = board.complete(status.job, milliliters)
+  }
+}
+```
+
+A call of `pass_ticks` takes no longer for more ticks. It looks at each app's record for each
+service twice, and at an app's once more for each of its requests that times out.
 
 ### When a driver is stuck
 
@@ -101,6 +140,7 @@ The demo is a water kiosk with 32 KB, whose `metering`, `display` and `payment` 
     tmp/kiosk demo/scripts/greedy.txt    # refusals, and a crash
     tmp/kiosk demo/scripts/restart.txt   # a restart in the middle of a request
     tmp/kiosk demo/scripts/hung.txt      # taking the reader back when it hangs
+    tmp/kiosk demo/scripts/cancel.txt    # canceling, a time limit, and stopping a pour
 
 A script has one command on each line, and `#` begins a line of comment.
 
@@ -108,10 +148,13 @@ A script has one command on each line, and `#` begins a line of comment.
     APP write ADDRESS TEXT          APP unsubscribe DEVICE          APP restart
     APP read ADDRESS SIZE           APP request DEVICE NUMBER       DEVICE start
     APP lend DEVICE ADDRESS SIZE    APP collect                     DEVICE finish
-    memory                                                          DEVICE reset
+    APP cancel DEVICE               memory                          DEVICE reset
+    APP request DEVICE NUMBER within TICKS                          DEVICE status
+    tick TICKS                                                      valve shut MILLILITERS
 
 bench/main.stet times the kernel. On a 64-bit server, a request takes about 60 ns from the call to
-its callback, and restarting one of the kiosk's apps and filling its memory takes about 200 ns.
+its callback, and restarting one of the kiosk's apps and filling its memory takes about 200 ns. A
+tick in the kiosk takes about as long as a request.
 
 ## What's proved
 
@@ -121,12 +164,14 @@ in proved.stet.
 
 - **One app running out of memory never makes another's request fail.** A request is accepted exactly
   when the app hasn't crashed, isn't already busy with that service, and has its record or the room
-  for one. Nothing that other apps do, and no abandoning of their jobs, can turn that into a
-  refusal, or change the answer that `lend`, `subscribe` or `resize_data` gives. No call changes a
-  byte of any app's memory but the one that it's for.
+  for one. Nothing that other apps do, no abandoning of their jobs and no ticks can turn that into a
+  refusal. Nor can they change the answer that `lend`, `subscribe` or `resize_data` gives, unless
+  one of the app's own requests times out. No call but `pass_ticks`, which is for them all, changes
+  a byte of any app's memory but the one that it's for.
 - **A completion meant for an earlier life is never delivered.** Such a job can't be entered, and
   completing or abandoning it changes no app. A restarted app has no records, and no callback until
-  a job from a later life is completed or abandoned.
+  a job from a later life is completed or abandoned, except that it can hear `canceled` once it has
+  canceled, and `timed_out` once it has given a limit.
 - **Data, free space and records always total the allotment.** The records are exactly the directory
   and one record for each service that the app has used in this life, with no gap or overlap. To use
   one is to have a request, a subscription or a loan of some bytes accepted.
@@ -136,19 +181,34 @@ in proved.stet.
   it changes no other data or state. `enter` runs it once, or else returns none without running it.
   New data and new service state are all zeros, and stay as they are until they're written or given
   up.
-- **A waiting app is served before any other is served twice.** Unless the app crashes or restarts,
-  its request waits through every other call, and its job has the command that it asked for. A free
-  service starts a job if any app is waiting.
-- **Callbacks come once each, in the order that the jobs ended.** Completing a subscribed app's job
-  adds its value to the end of that app's queue, and abandoning it adds `abandoned`. After either,
-  the job can't be completed or abandoned again, so the app hears of it once. `next_callback` takes
-  the oldest, with the app's latest handler. Only unsubscribing, a crash or a restart drops one.
+- **A waiting app is served before any other is served twice.** Unless the app crashes, restarts or
+  cancels, or its limit runs out, its request waits through every other call, and its job has the
+  command that it asked for. A free service starts a job if any app is waiting. Only starting a job
+  moves the line, so a withdrawn request isn't a turn.
+- **Callbacks come once each, in the order that the requests ended.** Completing a subscribed app's
+  job adds its value to the end of that app's queue, and abandoning it adds `abandoned`. After
+  either, the job can't be completed or abandoned again. Withdrawing a request adds `canceled` or
+  `timed_out`. If several time out in one call, they're in the order that their limits ran out, and
+  then by service. So a subscribed app hears exactly once of each request of its life that has
+  ended. `next_callback` takes the oldest, with the app's latest handler. Only unsubscribing, a
+  crash or a restart drops one.
 - **Abandoning frees the service, whatever became of the driver or the app.** It returns the job
   that was running, and the service can then start another if any app is waiting. It changes no
   app's data, loan, subscription, service state, use of memory or place in line. An app that isn't
   subscribed can ask again at once. If there's no job, nothing changes.
 - **An abandoned job is over for good.** Whatever happens next, entering it runs no driver,
   completing it answers `not_running`, and neither changes anything.
+- **A withdrawn request never reaches a driver.** If an app is told `withdrawn`, or hears `canceled`
+  or `timed_out`, no job was started for that request, and the service starts none for that app
+  until it asks again. `cancel` answers `withdrawn` exactly when the request is waiting, and
+  `stopping` exactly when the service's job is for that life. Otherwise it changes nothing.
+- **No request starts after its limit has run out, and none times out sooner.** One without a limit
+  never does.
+- **A job is asked to stop exactly when** it has been canceled, its limit has run out or its app has
+  gone. Its status gives a true reason, which stays until the job ends, and counts the ticks since
+  it started, up to 4,294,967,295.
+- **Canceling and ticks** end no job, carve no record, and change no data, loan, subscription or
+  service state.
 - **A refusal gives the true reason.** If there are several, it's the first in NOTES.md's order.
 - **`Kernel.new` succeeds exactly when** the allotments fit the RAM and each can hold its directory.
 - **Nothing that an app asks for makes the kernel panic.** No call allocates, and every call ends.
@@ -160,8 +220,9 @@ in proved.stet.
   are proved not to panic, short of an app's 2^64th charge.
 - The kernel does panic if the host names an app, or it or a driver a service, that doesn't exist.
   It also would after 2^63 restarts of one app or jobs on one service.
-- The host has to say truly which app is calling, the drivers have to start jobs, and each job has
-  to be completed or abandoned. The kernel can't tell whether a device has really stopped.
+- The host has to say truly which app is calling and how many ticks have passed, the drivers have to
+  start jobs, and each job has to be completed or abandoned. The kernel can't make a driver stop, or
+  tell whether a device really has.
 - The proofs are about one kernel. A job from another, such as the one before a second `Kernel.new`,
   can pass for one of its own. "When a driver is stuck" says how to start over safely.
 - A callback is delivered when `next_callback` returns it. A host that keeps one to run later has to
@@ -172,6 +233,8 @@ in proved.stet.
 - Other sizes of kernel. It's compared with a plain model on generated calls and on long, busy runs,
   with apps of 48 to 150,000 bytes and service states of up to 66,000. Examples try no apps, no
   services and a thousand services.
+- That many ticks at once do the same as passing them singly. What any one call does is proved, but
+  the two ways are only compared on long, busy runs.
 - What the demo prints, and what its drivers answer and write. Its scripts are compared with their
   saved output.
 
