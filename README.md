@@ -77,8 +77,8 @@ An app's call that's refused fails with a `Refusal`: `out_of_memory`, `outside_d
 ### Canceling, and time limits
 
 An app can `cancel` its request, or give it a limit of 0 to 65,535 ticks, as in
-`board.request(payment, reader, command, limit: 30)`. A limit runs out once more than that many ticks
-have passed since the request was accepted. Either way:
+`board.request(payment, reader, command, limit: 30)`. A limit runs out once more than that many
+ticks have passed since the request was accepted. Either way:
 
 - A request that's waiting is withdrawn, and never starts. Its callback says `canceled` or
   `timed_out`.
