@@ -1,10 +1,12 @@
 # Notes
 
 ## Open questions
-None.
+- Should a job that's running at a warm restart still be able to update its service's state? For now
+  it can't, like any job from an earlier life. So the valve's total leaves out a pour that was under
+  way, and that charge gets no receipt number.
 
 ## Rules that must always hold
-These cover completing a job, abandoning one, canceling and passing ticks.
+These cover completing a job, abandoning one, canceling, passing ticks and both kinds of restart.
 
 1. One app running out of memory never makes another's request fail.
 2. A completion meant for an app's earlier life is never delivered after its restart.
@@ -24,6 +26,8 @@ These cover completing a job, abandoning one, canceling and passing ticks.
 12. No request starts after its limit has run out, and none times out sooner.
 13. A subscribed app hears exactly once of each request of its own life that has ended, however it
     ended.
+14. A warm restart never changes the state that a service keeps for an app, or any subscription.
+15. After a warm restart, neither the app nor a driver can reach the data that it had before.
 
 ## Other rules
 - The kernel is a value that its host drives. No microcontroller target is wanted.
@@ -34,8 +38,15 @@ These cover completing a job, abandoning one, canceling and passing ticks.
 - The apps, their allotments and the services are fixed when the kernel is made. That fails if the
   allotments don't fit the RAM, or if one is too small for its directory.
 - An app starts each life with no data. New data and new service state are all zeros.
-- A record stays until its app crashes or restarts. Unsubscribing or taking a buffer back doesn't
-  free one, and never carves one.
+- A record stays until its app crashes or has an ordinary restart. Unsubscribing or taking a buffer
+  back doesn't free one, and never carves one.
+- A warm restart starts the app's next life with no data or loans, and with its records, which take
+  the same bytes. It's never refused. For a crashed app it's the same as an ordinary restart.
+- Requests belong to the life that made them (rule 2). So a restart of either kind drops the app's
+  waiting requests and uncollected callbacks without telling it, and it can ask again at once. A job
+  that's running can't be entered, and completing it answers `stale`.
+- What a driver has copied from an app's data into its own state, such as the screen's last message,
+  is that service's state, so a warm restart keeps it.
 - If a call could be refused for several reasons, it gets the first of `no_such_service`, `crashed`,
   `outside_data`, `busy`, `still_lent` and `out_of_memory`.
 - A refused call changes nothing, except that a `load` or `store` outside the app's data crashes it.
