@@ -77,6 +77,9 @@ pub fn Layout.clear(edit self, edit memory: [u8]) {
   @records_start = @directory_start
 }
 
+// Frees all of the app's data, and leaves its records where they are.
+pub fn Layout.clear_data(edit self) { @data_end = 0 }
+
 // Whether a range of addresses is all app data.
 pub fn Layout.is_data(self, address: u32, size: Size) -> Bool { Int(address) + size <= @data_end }
 
