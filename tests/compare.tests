@@ -17,6 +17,7 @@ type Step =
   | collect(app: AppNumber)
   | crash(app: AppNumber)
   | restart(app: AppNumber)
+  | warm_restart(app: AppNumber)
   | start(service: DeviceNumber)
   | scribble(age: u8, byte: u8)
   | complete(age: u8, value: u32)
@@ -98,6 +99,10 @@ fn Pair.step(edit self, step: Step) {
       @real.restart(AppId(app))
       @model.restart(AppId(app))
     }
+    :warm_restart(app) => {
+      @real.warm_restart(AppId(app))
+      @model.warm_restart(AppId(app))
+    }
     :start(service) => {
       real = @real.start_job(ServiceId(service))
       model = @model.start_job(ServiceId(service))
@@ -173,7 +178,7 @@ fn likely_step<ram_size>(edit rng: random.Rng, pair: Pair<ram_size>) -> Step {
   allotment = usage.data + usage.free + usage.records
   running = pair.jobs.reversed().find_where(((_, job)) => u32(job.service) == service) else 0
   age = u8.of(running + rng.below(8) / 7) else 0
-  match rng.below(265) {
+  match rng.below(268) {
     0..=9 => :resize(app, u32(rng.below(allotment) >> rng.below(3)))
     10..=13 => :store(app, address, List.filled(rng.below(3), u8.wrap(number)))
     14..=29 => :lend(app, service, address, u32(rng.below(6)))
@@ -192,6 +197,7 @@ fn likely_step<ram_size>(edit rng: random.Rng, pair: Pair<ram_size>) -> Step {
     210..=229 => :cancel(app, service)
     230..=244 => :collect(app)  // Withdrawn requests add to the callbacks.
     245..=259 => :tick(u32(likely_count(edit rng, 4_294_967_295)))
+    260..=262 => :warm_restart(app)
     else => :resize(app, address)  // Shrinking is what runs into a loan.
   }
 }

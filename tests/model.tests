@@ -68,6 +68,14 @@ pub fn Model.restart(edit self, app: AppId) {
   @apps[app] = App { allotment: @apps[app].allotment }
 }
 
+pub fn Model.warm_restart(edit self, app: AppId) {
+  records = copy @apps[app].records
+  @restart(app)
+  for service, record in records {
+    @apps[app].records[service] = Record { state: record.state, handler: record.handler }
+  }
+}
+
 pub fn Model.crash(edit self, app: AppId) {
   @restart(app)
   @apps[app].has_crashed = true
