@@ -74,6 +74,7 @@ fn play_app(edit kiosk: Kiosk, app: App, words: [Str]) -> Text {
     }
     ["crash"] => kernel.crash(id)
     ["restart"] => kernel.restart(id)
+    ["restart", "warm"] => kernel.warm_restart(id)
     else => fail BadLine.unknown_command
   }
 

@@ -1,3 +1,5 @@
+import kernel { Usage }
+
 // Returns the answer to the last line.
 fn answer(lines: [Str]) -> Text {
   var kiosk = Kiosk.new(), output = ""
@@ -18,11 +20,14 @@ expect answer(["tick 4294967296"]) fails BadLine.bad_number("4294967296")
 expect answer(["tick"]) fails BadLine.unknown_command
 expect answer(["valve shut 4294967296"]) fails BadLine.bad_number("4294967296")
 expect answer(["reader shut 5"]) fails BadLine.unknown_command
+expect answer(["payment restart cold"]) fails BadLine.unknown_command
+expect answer(["payment restart warm now"]) fails BadLine.unknown_command
 
 expect answer(["valve start"]) == "nobody is waiting"
 expect answer(["valve finish"]) == "it has no job"
 expect answer(["valve shut 5"]) == "it has no job"
 expect answer(["tick 4294967295"]) == "ok"
+expect answer(["payment crash", "payment restart warm"]) == "ok"
 expect answer(["payment crash", "payment cancel reader"]) == "REFUSED: the app has crashed"
 expect answer(["payment lend reader 0 1"]) == "REFUSED: that isn't inside the app's data"
 expect answer(["payment read 0 1"]) == "CRASHED: that isn't inside the app's data"
@@ -57,6 +62,7 @@ test "a status shows why its job should stop" {
     ("tick 31", "31 ticks; STOP: timed out"),
     ("metering cancel valve", "0 ticks; STOP: canceled"),
     ("metering restart", "0 ticks; STOP: the app has gone"),
+    ("metering restart warm", "0 ticks; STOP: the app has gone"),
   )
 
   status = answer(["metering request valve 5 within 30", "valve start", line, "valve status"])
@@ -73,4 +79,26 @@ test "shutting the valve frees it, even if its app has gone" {
   lines = ["metering request valve 5", "valve start", "metering crash", "valve shut 2"]
   expect answer(lines) == "DROPPED: it was for an earlier life of metering"
   expect answer(lines.list() + ["valve start"]) == "nobody is waiting"
+}
+
+// Has the valve pour for metering, and returns the answer to `valve finish`.
+fn pour(edit kiosk: Kiosk, milliliters: Int) -> Text {
+  _ = play(edit kiosk, "metering request valve {milliliters}")
+  _ = play(edit kiosk, "valve start")
+  play(edit kiosk, "valve finish")[37..]
+}
+
+test "the valve's total goes on after warm restarts, and starts over after an ordinary one" {
+  var kiosk = Kiosk.new()
+  metering = App.metering.id()
+  _ = pour(edit kiosk, 500)
+  for _ in 0..2 { _ = play(edit kiosk, "metering restart warm") }
+  expect kiosk.kernel.life(metering) == 2
+  expect kiosk.kernel.usage(metering) == Usage { data: 0, free: 8148, records: 44 }
+  expect pour(edit kiosk, 300) == "poured 300 ml, 800 ml in all; metering isn't subscribed"
+
+  _ = play(edit kiosk, "metering restart")
+  expect kiosk.kernel.life(metering) == 3
+  expect kiosk.kernel.usage(metering) == Usage { data: 0, free: 8180, records: 12 }
+  expect pour(edit kiosk, 300) == "poured 300 ml, 300 ml in all; metering isn't subscribed"
 }
