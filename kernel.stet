@@ -364,6 +364,19 @@ pub fn Kernel.restart(edit self, app: AppId) {
 // Starts the app again with its records, so each service's state and each subscription stays. Its
 // data, loans, requests and callbacks go, as in `restart`. An app that has crashed has no records.
 pub fn Kernel.warm_restart(edit self, app: AppId) {
+  spec me = Int(u32(app))
+  claim @changed_only(app, old self)
+  claim @life(app) == (old self).life(app) + 1 and not @has_crashed(app)
+  claim @usage(app).data == 0 and not @has_callback(me)
+  claim @usage(app).records == (old self).usage(app).records
+  claim every service in 0..service_count {
+    @has_record(me, service) == (old self).has_record(me, service)
+      and @state(me, service) == (old self).state(me, service)
+      and @header(me, service) == Header { handler: (old self).header(me, service).handler }
+  }
+
+  claim if (old self).has_crashed(app) { @has_nothing(me) }
+
   @in_app(app, (edit process, edit memory) => process.warm_restart(edit memory))
 }
 

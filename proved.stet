@@ -27,6 +27,7 @@ pub type Step =
   | next_callback
   | crash
   | restart
+  | warm_restart
   | start_job(ServiceId)
   | enter(job: Job, byte: u8)
   | complete(job: Job, value: u32)
@@ -82,6 +83,7 @@ pub inline fn take_step(edit board: Board, app: AppId, step: Step) -> Job? {
     :next_callback => _ = board.next_callback(app)
     :crash => board.crash(app)
     :restart => board.restart(app)
+    :warm_restart => board.warm_restart(app)
     :start_job(service) => _ = board.start_job(service)
     :enter(job, byte) => _ = board.enter(job, (edit state, edit buffer) => {
       state.fill(byte)
@@ -134,10 +136,16 @@ spec fn outlasts(board: Board, app: Int, ticks: Int) -> Bool {
   }
 }
 
-// A completion meant for an app's earlier life is never delivered after its restart. Whatever the
-// apps and drivers do next, it has no callback until a job from a later life has ended, except that
-// it can hear `canceled` once it has canceled, and `timed_out` once it has given a limit.
-pub fn hears_nothing_after_restart(edit board: Board, app: AppId, turns: [Turn]) -> Bool {
+// A completion meant for an app's earlier life is never delivered after its restart, warm or not.
+// Whatever the apps and drivers do next, it has no callback until a job from a later life has
+// ended, except that it can hear `canceled` once it has canceled, and `timed_out` once it has given
+// a limit.
+pub fn hears_nothing_after_restart(
+  edit board: Board,
+  app: AppId,
+  is_warm: Bool,
+  turns: [Turn],
+) -> Bool {
   spec earlier_life = (old board).life(app)
   proved require u32(app) < 3
   proved require every turn in turns {
@@ -147,7 +155,7 @@ pub fn hears_nothing_after_restart(edit board: Board, app: AppId, turns: [Turn])
   claim result
 
   life = board.life(app)
-  board.restart(app)
+  if is_warm { board.warm_restart(app) } else { board.restart(app) }
   var has_canceled = false, has_given_limit = false
   for turn in turns {
     invariant board.life(app) > earlier_life
