@@ -189,6 +189,67 @@ pub fn hears_nothing_after_restart(
     or (callback.ending is :timed_out and has_given_limit)
 }
 
+// After a warm restart, neither the app nor a driver can reach the data that it had before. Take
+// any byte but zero that no service was keeping for it, and that nobody writes again. Whatever
+// happens next, that byte is never in the app's data or a service's state, which are all that they
+// can read.
+pub fn forgets_its_data(edit board: Board, app: AppId, secret: u8, turns: [Turn]) {
+  spec me = Int(u32(app))
+  proved require me < 3 and secret != 0
+  proved require every service in 0..3 { not board.state(me, service).has(secret) }
+  proved require every turn in turns { not turn.step.writes(secret) }
+  claim is_out_of_reach(board, me, secret)
+
+  board.warm_restart(app)
+  for turn in turns {
+    invariant is_out_of_reach(board, me, secret)
+
+    keeps_out_of_reach(edit board, app, secret, turn)
+  }
+}
+
+fn keeps_out_of_reach(edit board: Board, app: AppId, secret: u8, turn: Turn) {
+  spec me = Int(u32(app))
+  proved require me < 3 and secret != 0 and not turn.step.writes(secret)
+  proved require is_out_of_reach(board, me, secret)
+  claim is_out_of_reach(board, me, secret)
+
+  // This is what `take_step` would do, but the proof is quicker with the driver on its own.
+  if turn.step is :enter(job, byte) and job.app == app {
+    _ = board.enter(job, (edit state, edit buffer) => {
+      state.fill(byte)
+      buffer.fill(byte)
+    })
+
+    prove not board.data(me).has(secret)
+    prove every service in 0..3 { not board.state(me, service).has(secret) }
+    return
+  }
+
+  _ = take_step(edit board, turn.app, turn.step)
+  prove if not board.lives_on(me, old board) { board.data(me).is_empty() } by { cases turn.step }
+  prove every service in 0..3 {
+    board.state(me, service) == (old board).state(me, service) or not board.has_record(me, service)
+  } by {
+    cases turn.step
+  }
+
+  prove not board.data(me).has(secret) by { cases turn.step }
+}
+
+spec fn is_out_of_reach(board: Board, app: Int, secret: u8) -> Bool {
+  not board.data(app).has(secret)
+    and every service in 0..3 { not board.state(app, service).has(secret) }
+}
+
+spec fn Step.writes(self, byte: u8) -> Bool {
+  match self {
+    :store(_, bytes) => bytes.has(byte)
+    :enter(_, written) => written == byte
+    else => false
+  }
+}
+
 // One app running out of memory never makes another's request fail. If a request would be accepted
 // now, it's accepted after the other apps have done anything at all, and been served.
 pub fn is_accepted_after_others(
