@@ -67,12 +67,38 @@ fn main() {
 | | `status` | Gives a service's job, the ticks since that started, and any reason to stop it. The host can ask too. |
 | | `complete` | Ends the job and queues the callback. A job has to be completed or abandoned, even if its app has gone. |
 | The host | `crash`, `restart` | End an app's life, and free all that it had. |
+| | `warm_restart` | Starts an app's next life with its records, and nothing else. |
 | | `pass_ticks` | Says that time has passed. |
 | | `abandon_job` | Takes a service back from its driver, and returns the job that it was running. |
 | | `usage`, `life`, `has_crashed` | Report on an app. |
 
 An app's call that's refused fails with a `Refusal`: `out_of_memory`, `outside_data`,
 `no_such_service`, `still_lent`, `busy` or `crashed`. Catch it, and pass it back to that app.
+
+### Two kinds of restart
+
+Each starts the app's next life, and is never refused. Neither changes another app, or moves a
+service's line.
+
+| The app's | `restart` | `warm_restart` |
+|-|-|-|
+| Records, and the bytes that they take | Freed | Kept |
+| State in each service | Starts from zeros | Kept |
+| Subscriptions, with their handlers | Dropped | Kept |
+| Data and loans | Freed | Freed |
+| Waiting requests and uncollected callbacks | Dropped | Dropped |
+| Running jobs | Asked to stop, and never delivered | The same |
+
+Choose `warm_restart` to get a frozen app going again, so that its receipt numbers and totals go on.
+Choose `restart` for a clean start: when a service's state may be what's wrong, when the app needs
+its records' memory back, or when it has new code, whose handlers may mean something else.
+
+A crash frees everything, so after one, a warm restart is the same as an ordinary one. Don't `crash`
+a frozen app first if you want its records.
+
+A job that's running at a warm restart can't be entered again, so what its driver hasn't yet written
+never reaches the service's state. In the demo, the valve's total leaves that pour out. What a
+driver has already copied there from the app's data stays, like the rest of its state.
 
 ### Canceling, and time limits
 
@@ -128,7 +154,7 @@ If the life that asked still goes on and is subscribed, it gets a callback that 
 Whatever the driver had written stays, and a refund is for the host or the driver to decide.
 
 A new kernel is a power-on, so reset the devices and drop their jobs before you make one. To start
-over without a new kernel, restart each app, reset each device and abandon its job.
+over without a new kernel, `restart` each app, reset each device and abandon its job.
 
 ## The demo
 
@@ -139,6 +165,7 @@ The demo is a water kiosk with 32 KB, whose `metering`, `display` and `payment` 
     tmp/kiosk demo/scripts/sale.txt      # memory use, and taking turns
     tmp/kiosk demo/scripts/greedy.txt    # refusals, and a crash
     tmp/kiosk demo/scripts/restart.txt   # a restart in the middle of a request
+    tmp/kiosk demo/scripts/warm.txt      # a warm restart, after which the receipts go on
     tmp/kiosk demo/scripts/hung.txt      # taking the reader back when it hangs
     tmp/kiosk demo/scripts/cancel.txt    # canceling, a time limit, and stopping a pour
 
@@ -146,11 +173,11 @@ A script has one command on each line, and `#` begins a line of comment.
 
     APP resize SIZE                 APP subscribe DEVICE HANDLER    APP crash
     APP write ADDRESS TEXT          APP unsubscribe DEVICE          APP restart
-    APP read ADDRESS SIZE           APP request DEVICE NUMBER       DEVICE start
-    APP lend DEVICE ADDRESS SIZE    APP collect                     DEVICE finish
-    APP cancel DEVICE               memory                          DEVICE reset
-    APP request DEVICE NUMBER within TICKS                          DEVICE status
-    tick TICKS                                                      valve shut MILLILITERS
+    APP read ADDRESS SIZE           APP request DEVICE NUMBER       APP restart warm
+    APP lend DEVICE ADDRESS SIZE    APP collect                     DEVICE start
+    APP cancel DEVICE               memory                          DEVICE finish
+    APP request DEVICE NUMBER within TICKS                          DEVICE reset
+    tick TICKS                      valve shut MILLILITERS          DEVICE status
 
 bench/main.stet times the kernel. On a 64-bit server, a request takes about 60 ns from the call to
 its callback, and restarting one of the kiosk's apps and filling its memory takes about 200 ns. A
@@ -169,12 +196,19 @@ in proved.stet.
   one of the app's own requests times out. No call but `pass_ticks`, which is for them all, changes
   a byte of any app's memory but the one that it's for.
 - **A completion meant for an earlier life is never delivered.** Such a job can't be entered, and
-  completing or abandoning it changes no app. A restarted app has no records, and no callback until
-  a job from a later life is completed or abandoned, except that it can hear `canceled` once it has
-  canceled, and `timed_out` once it has given a limit.
+  completing or abandoning it changes no app. After either kind of restart, an app has no callback
+  until a job from a later life is completed or abandoned, except that it can hear `canceled` once
+  it has canceled, and `timed_out` once it has given a limit.
+- **A warm restart never changes a service's state or a subscription.** The app has the same
+  records, which take the same bytes, and no data, loan, request or callback. After an ordinary
+  restart it has no records, and nor does it after a warm one if it had crashed.
+- **After a warm restart, neither the app nor a driver can reach its old data.** Whatever happens
+  next, no byte but zero turns up in its data or in a service's state for it, unless a service was
+  already keeping that byte for it or someone writes it again.
 - **Data, free space and records always total the allotment.** The records are exactly the directory
-  and one record for each service that the app has used in this life, with no gap or overlap. To use
-  one is to have a request, a subscription or a loan of some bytes accepted.
+  and one record for each service that the app has used since it last crashed or had an ordinary
+  restart, with no gap or overlap. To use one is to have a request, a subscription or a loan of some
+  bytes accepted.
 - **An app touches only its own data, and a service only its state and its buffer.** `load` and
   `store` work exactly when they're inside the app's data and it hasn't crashed. A driver is passed
   exactly its own state and the bytes that were last lent to it, what it writes there is kept, and
@@ -225,6 +259,7 @@ in proved.stet.
   tell whether a device really has.
 - The proofs are about one kernel. A job from another, such as the one before a second `Kernel.new`,
   can pass for one of its own. "When a driver is stuck" says how to start over safely.
+- Freed data isn't wiped from the RAM until that space is handed out again. No call can read it.
 - A callback is delivered when `next_callback` returns it. A host that keeps one to run later has to
   drop it if the app crashes or restarts first.
 
