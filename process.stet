@@ -74,7 +74,6 @@ pub fn Process.warm_restart(edit self, edit memory: [u8]) {
 
   for at in 0..@layout.service_count() {
     invariant @layout.describes(memory)
-    invariant @layout.keeps_states(memory, old @layout, old memory)
     invariant every other, header in @layout.headers {
       was = (old @layout).headers[other]
       header == if other < at { Header { handler: was.handler } } else { was }

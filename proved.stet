@@ -474,14 +474,11 @@ fn hears_in(edit board: Board, job: Job, turn: Turn) -> Bool {
   prove if board.lives_on(me, old board) { board.waiting(me, line) is none }
   prove if board.lives_on(me, old board) and board.header(me, line).progress is :running {
     board.is_current(job)
-  } by {
-    cases turn.step
   }
 
   prove if board.lives_on(me, old board) { untold(board, job) == untold(old board, job) } by {
     board.count_callbacks(me, job.service)
     (old board).count_callbacks(me, job.service)
-    cases turn.step
   }
 
   false
