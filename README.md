@@ -186,29 +186,27 @@ tick in the kiosk takes about as long as a request.
 ## What's proved
 
 A proof is for one size of kernel. These are for the kiosk's 32 KB, three apps and three services,
-with any allotments and state sizes. The claims are in kernel.stet, and those about whole runs are
-in proved.stet.
+with any allotments and state sizes, so they don't cover the smaller kernel under "Using it". The
+claims are in kernel.stet, and those about whole runs are in proved.stet.
 
 - **One app running out of memory never makes another's request fail.** A request is accepted exactly
   when the app hasn't crashed, isn't already busy with that service, and has its record or the room
-  for one. Nothing that other apps do, no abandoning of their jobs and no ticks can turn that into a
-  refusal. Nor can they change the answer that `lend`, `subscribe` or `resize_data` gives, unless
-  one of the app's own requests times out. No call but `pass_ticks`, which is for them all, changes
-  a byte of any app's memory but the one that it's for.
+  for one. Nothing that's done by or for another app can turn that into a refusal, or change the
+  answer to `lend`, `subscribe` or `resize_data`. Nor can ticks get a request refused. A call for
+  one app changes no byte of another's memory.
 - **A completion meant for an earlier life is never delivered.** Such a job can't be entered, and
-  completing or abandoning it changes no app. After either kind of restart, an app has no callback
-  until a job from a later life is completed or abandoned, except that it can hear `canceled` once
-  it has canceled, and `timed_out` once it has given a limit.
+  completing or abandoning it changes no app. After either kind of restart, an app only hears of
+  requests that it has made since.
 - **A warm restart never changes a service's state or a subscription.** The app has the same
-  records, which take the same bytes, and no data, loan, request or callback. After an ordinary
-  restart it has no records, and nor does it after a warm one if it had crashed.
-- **After a warm restart, neither the app nor a driver can reach its old data.** Whatever happens
-  next, no byte but zero turns up in its data or in a service's state for it, unless a service was
-  already keeping that byte for it or someone writes it again.
+  records, which take the same bytes, and no data, loan, request or callback. A crash or an ordinary
+  restart leaves it no records.
+- **After a warm restart, neither the app nor a driver can reach its old data.** Any data that the
+  app then gets is all zeros, and a driver is only passed what the new life has lent. A copy that a
+  driver had already made, such as one in its service's state, isn't erased.
 - **Data, free space and records always total the allotment.** The records are exactly the directory
   and one record for each service that the app has used since it last crashed or had an ordinary
-  restart, with no gap or overlap. To use one is to have a request, a subscription or a loan of some
-  bytes accepted.
+  restart, with no gap or overlap. An app has used a service once a request, a subscription or a
+  loan of at least one byte has been accepted.
 - **An app touches only its own data, and a service only its state and its buffer.** `load` and
   `store` work exactly when they're inside the app's data and it hasn't crashed. A driver is passed
   exactly its own state and the bytes that were last lent to it, what it writes there is kept, and
@@ -219,13 +217,12 @@ in proved.stet.
   cancels, or its limit runs out, its request waits through every other call, and its job has the
   command that it asked for. A free service starts a job if any app is waiting. Only starting a job
   moves the line, so a withdrawn request isn't a turn.
-- **Callbacks come once each, in the order that the requests ended.** Completing a subscribed app's
-  job adds its value to the end of that app's queue, and abandoning it adds `abandoned`. After
-  either, the job can't be completed or abandoned again. Withdrawing a request adds `canceled` or
-  `timed_out`. If several time out in one call, they're in the order that their limits ran out, and
-  then by service. So a subscribed app hears exactly once of each request of its life that has
-  ended. `next_callback` takes the oldest, with the app's latest handler. Only unsubscribing, a
-  crash or a restart drops one.
+- **Callbacks come once each, in the order that the requests ended.** When a subscribed app's
+  request ends, one callback joins its queue: `completed` with the driver's value, `abandoned`,
+  `canceled` or `timed_out`. A job can't end twice. Requests that time out in one call are queued in
+  the order that their limits ran out, and then by service. `next_callback` takes the oldest, with
+  the app's latest handler. The app hears of every one, unless it first unsubscribes, crashes or has
+  either kind of restart.
 - **Abandoning frees the service, whatever became of the driver or the app.** It returns the job
   that was running, and the service can then start another if any app is waiting. It changes no
   app's data, loan, subscription, service state, use of memory or place in line. An app that isn't
@@ -235,33 +232,40 @@ in proved.stet.
 - **A withdrawn request never reaches a driver.** If an app is told `withdrawn`, or hears `canceled`
   or `timed_out`, no job was started for that request, and the service starts none for that app
   until it asks again. `cancel` answers `withdrawn` exactly when the request is waiting, and
-  `stopping` exactly when the service's job is for that life. Otherwise it changes nothing.
+  `stopping` exactly when a job that this life asked for is running. Otherwise it changes nothing.
 - **No request starts after its limit has run out, and none times out sooner.** One without a limit
-  never does.
-- **A job is asked to stop exactly when** it has been canceled, its limit has run out or its app has
-  gone. Its status gives a true reason, which stays until the job ends, and counts the ticks since
-  it started, up to 4,294,967,295.
+  never times out.
+- **A job is asked to stop exactly when** it has been canceled, its limit has run out, or its app
+  has crashed or restarted. Its status gives a true reason, which stays until the job ends, and
+  counts the ticks since it started, up to 4,294,967,295.
 - **Canceling and ticks** end no job, carve no record, and change no data, loan, subscription or
   service state.
 - **A refusal gives the true reason.** If there are several, it's the first in NOTES.md's order.
 - **`Kernel.new` succeeds exactly when** the allotments fit the RAM and each can hold its directory.
-- **Nothing that an app asks for makes the kernel panic.** No call allocates, and every call ends.
+- **Nothing that an app asks for makes the kernel panic.** The kernel's own code never allocates in
+  a native build, and always ends.
 
 ### Where the proofs stop
 
-- `enter` is proved for the drivers in this folder. A panic in a driver's own code stops the kernel,
-  and an app chooses a driver's command and buffer, so give yours a `claim never panics`. The demo's
-  are proved not to panic, short of an app's 2^64th charge.
-- The kernel does panic if the host names an app, or it or a driver a service, that doesn't exist.
-  It also would after 2^63 restarts of one app or jobs on one service.
-- The host has to say truly which app is calling and how many ticks have passed, the drivers have to
-  start jobs, and each job has to be completed or abandoned. The kernel can't make a driver stop, or
-  tell whether a device really has.
+- What's said of `enter` is proved with this folder's drivers, and not with yours. The proofs about
+  whole runs use a stand-in, which fills its state and buffer with one byte.
+- A driver runs inside `enter`, so if it panics, hangs or allocates, so does that call. An app
+  chooses a driver's command and buffer, so give yours a `claim never panics`. The demo's drivers
+  are proved not to panic, short of an app's 2^64th charge, but they do allocate, for their text.
+- The kernel does panic if the host or a driver names an app or a service that doesn't exist. An app
+  that names such a service is only refused. The kernel would also panic after 2^63 restarts of one
+  app, or 2^63 jobs on one service.
+- The host has to say truly which app is calling, the drivers have to start jobs, and each job has
+  to be completed or abandoned. The kernel can't make a driver stop, or tell whether a device really
+  has.
+- Time passes only when the host calls `pass_ticks`. So a host that saves ticks up has to pass them
+  before its next call, or a new request could time out early, and an overdue one could start.
 - The proofs are about one kernel. A job from another, such as the one before a second `Kernel.new`,
   can pass for one of its own. "When a driver is stuck" says how to start over safely.
 - Freed data isn't wiped from the RAM until that space is handed out again. No call can read it.
-- A callback is delivered when `next_callback` returns it. A host that keeps one to run later has to
-  drop it if the app crashes or restarts first.
+- A callback is delivered when `next_callback` returns it, and not when `complete` answers `queued`.
+  If a crash or a restart drops it in between, neither the app nor the driver is told. A host that
+  collects one to run later has to drop it if the app crashes or restarts first.
 
 ## What's only tested
 
