@@ -102,3 +102,80 @@ test "the valve's total goes on after warm restarts, and starts over after an or
   expect kiosk.kernel.usage(metering) == Usage { data: 0, free: 8180, records: 12 }
   expect pour(edit kiosk, 300) == "poured 300 ml, 300 ml in all; metering isn't subscribed"
 }
+
+fn answer_to(edit kiosk: Kiosk, line: Str) -> Text { play(edit kiosk, line)[37..] }
+
+fn play_all(edit kiosk: Kiosk, lines: [Str]) {
+  for line in lines { _ = play(edit kiosk, line) }
+}
+
+// Payment has 64 bytes of data, is subscribed to the reader, and has lent it the first few.
+fn kiosk_lending(size: Int) -> Kiosk {
+  var kiosk = Kiosk.new()
+  play_all(edit kiosk, ["payment resize 64", "payment subscribe reader 7"])
+  _ = play(edit kiosk, "payment lend reader 0 {size}")
+  kiosk
+}
+
+// Has the reader charge payment, and returns the answer to `reader finish`.
+fn charge(edit kiosk: Kiosk, cents: Int) -> Text {
+  expect answer_to(edit kiosk, "payment request reader {cents}") == "ok"
+  expect answer_to(edit kiosk, "reader start") == "serves payment"
+  answer_to(edit kiosk, "reader finish")
+}
+
+test "a sale that wasn't collected is reported once, when the app's life ends" {
+  var kiosk = kiosk_lending(32)
+  _ = charge(edit kiosk, 50)
+  last_line = each("payment restart warm", "payment restart", "payment crash")
+  expect answer_to(edit kiosk, last_line) == "ok; UNCOLLECTED: reader, asked 50, answered 10"
+  expect answer_to(edit kiosk, "payment collect") == "no callback"
+  expect answer_to(edit kiosk, "payment restart") == "ok"
+}
+
+test "a stray read or write reports each uncollected job, in the order of the devices" {
+  var kiosk = kiosk_lending(32)
+  _ = charge(edit kiosk, 50)
+  play_all(edit kiosk, ["payment subscribe valve 1", "payment request valve 400"])
+  play_all(edit kiosk, ["valve start", "valve shut 350"])
+  expect answer_to(edit kiosk, "payment lend reader 64 1")
+    == "REFUSED: that isn't inside the app's data"
+  expect answer_to(edit kiosk, each("payment write 64 x", "payment read 64 1"))
+    == "CRASHED: that isn't inside the app's data"
+      + "; UNCOLLECTED: valve, asked 400, answered 350"
+      + "; UNCOLLECTED: reader, asked 50, answered 10"
+  expect answer_to(edit kiosk, "payment read 0 1") == "REFUSED: the app has crashed"
+  expect answer_to(edit kiosk, "payment restart") == "ok"
+}
+
+test "a callback that was collected, or dropped by unsubscribing, isn't reported" {
+  var kiosk = kiosk_lending(32)
+  _ = charge(edit kiosk, 50)
+  _ = play(edit kiosk, each("payment collect", "payment unsubscribe reader"))
+  expect answer_to(edit kiosk, "payment restart") == "ok"
+}
+
+test "a request that was canceled, timed out or abandoned isn't reported" {
+  var kiosk = kiosk_lending(32)
+  match each(0..3) {
+    0 => play_all(edit kiosk, ["payment request reader 50", "payment cancel reader"])
+    1 => play_all(edit kiosk, ["payment request reader 50 within 0", "tick 1"])
+    else => play_all(edit kiosk, ["payment request reader 50", "reader start", "reader reset"])
+  }
+
+  expect answer_to(edit kiosk, "payment restart") == "ok"
+}
+
+test "a job that's still running isn't reported, since its driver is told" {
+  var kiosk = kiosk_lending(32)
+  play_all(edit kiosk, ["payment request reader 50", "reader start"])
+  expect answer_to(edit kiosk, "payment restart") == "ok"
+  expect answer_to(edit kiosk, "reader finish") == "DROPPED: it was for an earlier life of payment"
+}
+
+test "one app's restart doesn't report or drop another's sale" {
+  var kiosk = kiosk_lending(32)
+  _ = charge(edit kiosk, 50)
+  expect answer_to(edit kiosk, "metering restart") == "ok"
+  expect answer_to(edit kiosk, "payment collect") == "handler 7 gets 10 from the reader"
+}
