@@ -1,9 +1,7 @@
 # Notes
 
 ## Open questions
-- Should a job that's running at a warm restart still be able to update its service's state? For now
-  it can't, like any job from an earlier life. So the valve's total leaves out a pour that was under
-  way, and that charge gets no receipt number.
+None.
 
 ## Rules that must always hold
 These cover completing a job, abandoning one, canceling, passing ticks and both kinds of restart.
@@ -28,6 +26,8 @@ These cover completing a job, abandoning one, canceling, passing ticks and both 
     ended.
 14. A warm restart never changes the state that a service keeps for an app, or any subscription.
 15. After a warm restart, neither the app nor a driver can reach the data that it had before.
+16. Each completed job's callback is either collected by its app or reported to the host, exactly
+    once, unless the app unsubscribes first.
 
 ## Other rules
 - The kernel is a value that its host drives. No microcontroller target is wanted.
@@ -44,7 +44,10 @@ These cover completing a job, abandoning one, canceling, passing ticks and both 
   the same bytes. It's never refused. For a crashed app it's the same as an ordinary restart.
 - Requests belong to the life that made them (rule 2). So a restart of either kind drops the app's
   waiting requests and uncollected callbacks without telling it, and it can ask again at once. A job
-  that's running can't be entered, and completing it answers `stale`.
+  that's running can't be entered, so it doesn't update its service's state. Completing it answers
+  `stale`, and its driver accounts for it as for a refund.
+- `crash`, `restart` and `warm_restart` return the app's completed jobs whose callbacks it hadn't
+  collected. After a stray `load` or `store`, the next of those calls for that app returns them.
 - What a driver has copied from an app's data into its own state, such as the screen's last message,
   is that service's state, so a warm restart keeps it.
 - If a call could be refused for several reasons, it gets the first of `no_such_service`, `crashed`,
@@ -59,6 +62,7 @@ These cover completing a job, abandoning one, canceling, passing ticks and both 
   buffer, and can lend the same bytes to several services.
 - A request gets a callback if its app is subscribed when it's completed, abandoned or withdrawn.
   The callback goes to the handler that the app has when it collects it, and unsubscribing drops it.
+  An app that isn't subscribed isn't told how its request ended, and nor is the host at a restart.
 - A service runs one job at a time, and takes the apps in the order of their ids, going round.
 - A job whose app has gone still has to be completed or abandoned. A refund is for the driver or the
   host to decide.
@@ -84,6 +88,8 @@ These cover completing a job, abandoning one, canceling, passing ticks and both 
 - Canceling and ticks carve no record, and change no data, loan, subscription or service state.
 - A crashed app stays down until the host restarts it.
 - The demo's valve pours nothing, and answers 0, if the app's total would pass 2^64 - 1 ml.
+- The demo's receipts are numbered for each app, and start again after a crash or an ordinary
+  restart.
 - The demo's reader still charges if the receipt doesn't fit the lent buffer, but writes none, and
   answers 0.
 - A script's `DEVICE reset` abandons that device's job, and its driver forgets the job.

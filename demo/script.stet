@@ -1,6 +1,6 @@
 // Plays the lines of a script on a kiosk. README.md lists the commands.
 
-import kernel { Command, Refusal, StopReason }
+import kernel { Command, Refusal, StopReason, Uncollected }
 import ./kiosk { App, Device, Finished, Kiosk, quoted }
 
 pub type BadLine = unknown_command | unknown_device(Text) | bad_number(Text)
@@ -25,8 +25,11 @@ pub fn play(edit kiosk: Kiosk, line: Str) -> Text {
     "ok"
   } else if App.from_name(words[0]) is some(app) {
     play_app(edit kiosk, app, words[1..]) catch Refusal(refusal) {
-      had_fault = refusal is :outside_data and kiosk.kernel.has_crashed(app.id())
-      "{if had_fault { "CRASHED" } else { "REFUSED" }}: {refusal}"
+      if refusal is :outside_data and kiosk.kernel.has_crashed(app.id()) {
+        "CRASHED: {refusal}{list_uncollected(kiosk.kernel.crash(app.id()))}"
+      } else {
+        "REFUSED: {refusal}"
+      }
     }
   } else {
     device = Device.from_name(words[0]) else fail BadLine.unknown_command
@@ -72,9 +75,9 @@ fn play_app(edit kiosk: Kiosk, app: App, words: [Str]) -> Text {
 
       return "handler {callback.handler} {news}"
     }
-    ["crash"] => kernel.crash(id)
-    ["restart"] => kernel.restart(id)
-    ["restart", "warm"] => kernel.warm_restart(id)
+    ["crash"] => return "ok{list_uncollected(kernel.crash(id))}"
+    ["restart"] => return "ok{list_uncollected(kernel.restart(id))}"
+    ["restart", "warm"] => return "ok{list_uncollected(kernel.warm_restart(id))}"
     else => fail BadLine.unknown_command
   }
 
@@ -116,6 +119,17 @@ fn describe(finished: Finished) -> Text {
   }
 
   if finished.report is some(report) { "{report}; {fate}" } else { fate }
+}
+
+fn list_uncollected(jobs: [Uncollected?]) -> Text {
+  var list = ""
+  for found in jobs {
+    job = found else continue
+    device = Device.all[u32(job.service)]
+    list.add("; UNCOLLECTED: {device.name}, asked {job.command.argument}, answered {job.value}")
+  }
+
+  list
 }
 
 table explain(reason: StopReason) -> Str {

@@ -1,5 +1,5 @@
 import kernel { AppId, Cancellation, Command, Ending, Kernel, Outcome, Refusal }
-import kernel { ServiceId, StopReason }
+import kernel { ServiceId, StopReason, Uncollected }
 import random
 import ./model { Job, Model }
 
@@ -34,6 +34,7 @@ type Pair<ram_size> {
   cancellations: Set<Cancellation> = Set(),
   reasons: Set<StopReason> = Set(),
   endings: Set<Ending> = Set(),
+  reports: Int = 0,
 }
 
 fn Pair.new(allotments: [u32; 3], state_sizes: [u32; 4]) -> Pair<ram_size> {
@@ -54,6 +55,12 @@ fn refusal_of(call: fn() fails Refusal) -> Refusal? {
 fn Pair.agree(edit self, real: Refusal?, model: Refusal?) {
   expect real == model
   if real is some(refusal) { @refusals.add(refusal) }
+}
+
+fn Pair.agree_on_reports(edit self, real: [Uncollected?], model: [Uncollected]) {
+  expect real.filter_map(job => job) == model
+  for job in model { expect real[u32(job.service)] == job }
+  @reports += model.size
 }
 
 fn Pair.step(edit self, step: Step) {
@@ -91,18 +98,10 @@ fn Pair.step(edit self, step: Step) {
       expect callback == @model.next_callback(AppId(app))
       if callback?.ending is some(ending) { @endings.add(ending) }
     }
-    :crash(app) => {
-      @real.crash(AppId(app))
-      @model.crash(AppId(app))
-    }
-    :restart(app) => {
-      @real.restart(AppId(app))
-      @model.restart(AppId(app))
-    }
-    :warm_restart(app) => {
-      @real.warm_restart(AppId(app))
-      @model.warm_restart(AppId(app))
-    }
+    :crash(app) => @agree_on_reports(@real.crash(AppId(app)), @model.crash(AppId(app)))
+    :restart(app) => @agree_on_reports(@real.restart(AppId(app)), @model.restart(AppId(app)))
+    :warm_restart(app) =>
+      @agree_on_reports(@real.warm_restart(AppId(app)), @model.warm_restart(AppId(app)))
     :start(service) => {
       real = @real.start_job(ServiceId(service))
       model = @model.start_job(ServiceId(service))
@@ -152,6 +151,7 @@ fn Pair.expect_every_answer(self) {
   expect @refusals == Set.of(Refusal.all) and @outcomes == Set.of(Outcome.all)
   expect @cancellations == Set.of(Cancellation.all) and @reasons == Set.of(StopReason.all)
   expect @endings.has(:abandoned) and @endings.has(:canceled) and @endings.has(:timed_out)
+  expect @reports > 0
 }
 
 fn Pair.compare(edit self, app: AppId) {

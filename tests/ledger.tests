@@ -16,7 +16,7 @@ type Ledger {
 // Plays a line, and checks that it reports just what's owed to an app whose life it ends.
 fn Ledger.play(edit self, line: Str) -> Text {
   before = @lives()
-  answer: Text = play(edit @kiosk, line)[37..]
+  answer: Text = play(edit @kiosk, line)[line.size..].trim()
   var reports = List<Text>()
   for at, app in App.all {
     if @lives()[at] == before[at] { continue }
@@ -93,7 +93,7 @@ fn Ledger.take_step(edit self, edit rng: random.Rng) {
 
 test "each completion is collected or reported exactly once, unless its app unsubscribes" {
   var ledger = Ledger { kiosk: Kiosk.new() }, rng = random.new(each(0..6))
-  for _ in 0..4000 { ledger.take_step(edit rng) }
+  for _ in 0..8000 { ledger.take_step(edit rng) }
   expect ledger.collected > 20 and ledger.reported > 20
   for app in App.all {
     for _ in Device.all { ledger.collect(app) }

@@ -2,7 +2,7 @@
 // that the real one would use. It shares the real one's types, and none of its code.
 
 import kernel { AppId, Callback, Cancellation, Command, Ending, Outcome, Refusal }
-import kernel { ServiceId, StopReason, Usage }
+import kernel { ServiceId, StopReason, Uncollected, Usage }
 
 data Record {
   state: List<u8>,
@@ -12,6 +12,7 @@ data Record {
   waiting: Command? = none,
   runs_out_at: Int? = none,  // This is for the latest request, whether it's waiting or running.
   running_ticket: Int? = none,
+  last_started: Command? = none,
 }
 
 data App {
@@ -20,6 +21,7 @@ data App {
   bytes: List<u8> = [],
   records: Map<ServiceId, Record> = Map(),
   callbacks: List<(ServiceId, Ending)> = [],
+  unreported: List<Uncollected> = [],  // What it left when it crashed itself.
 }
 
 // `line` has every app, in the order of their turns.
@@ -60,25 +62,37 @@ pub fn Model.has_crashed(self, app: AppId) -> Bool { @apps[app].has_crashed }
 
 pub fn Model.bytes(self, app: AppId) -> [u8] { @apps[app].bytes }
 
-pub fn Model.restart(edit self, app: AppId) {
+// Returns the completed jobs whose callbacks weren't collected, in the order of their services.
+pub fn Model.restart(edit self, app: AppId) -> List<Uncollected> {
+  var uncollected = @apps[app].unreported
+  for (service, ending) in @apps[app].callbacks {
+    :completed(value) = ending else continue
+    command = @apps[app].records[service].last_started else panic("a completed job was started")
+    uncollected.push(Uncollected { service, command, value })
+  }
+
   for service in @services.keys() {
     if @services[service].job?.app == app { @services[service].reasons_to_stop.push(:app_gone) }
   }
 
   @apps[app] = App { allotment: @apps[app].allotment }
+  uncollected.sorted_by(job => u32(job.service))
 }
 
-pub fn Model.warm_restart(edit self, app: AppId) {
+pub fn Model.warm_restart(edit self, app: AppId) -> List<Uncollected> {
   records = copy @apps[app].records
-  @restart(app)
+  uncollected = @restart(app)
   for service, record in records {
     @apps[app].records[service] = Record { state: record.state, handler: record.handler }
   }
+
+  uncollected
 }
 
-pub fn Model.crash(edit self, app: AppId) {
-  @restart(app)
+pub fn Model.crash(edit self, app: AppId) -> List<Uncollected> {
+  uncollected = @restart(app)
   @apps[app].has_crashed = true
+  uncollected
 }
 
 pub fn Model.resize_data(edit self, app: AppId, size: u32) {
@@ -95,7 +109,8 @@ pub fn Model.resize_data(edit self, app: AppId, size: u32) {
 pub fn Model.store(edit self, app: AppId, address: Int, bytes: [u8]) {
   if @has_crashed(app) { fail Refusal.crashed }
   if address + bytes.size > @bytes(app).size {
-    @crash(app)
+    uncollected = @crash(app)
+    @apps[app].unreported = uncollected
     fail Refusal.outside_data
   }
 
@@ -214,6 +229,7 @@ pub fn Model.start_job(edit self, service: ServiceId) -> Job? {
   @tickets += 1
   edit record = @apps[app].records[service]
   record.running_ticket = @tickets
+  record.last_started = record.waiting
   job = Job { ticket: @tickets, service, app, command: try record.waiting.take() }
   @services[service].job = job
   @services[service].started_at = @now
