@@ -2,8 +2,8 @@
 // completions that were queued. Each has to be collected or reported once, however a life ends.
 
 import random
-import /demo/kiosk { App, Device, Kiosk }
-import /demo/script { play }
+import ./kiosk { App, Device, Kiosk }
+import ./script { play }
 
 type Ledger {
   kiosk: Kiosk,
