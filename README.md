@@ -12,7 +12,8 @@ request and queued callback all live in that record. A record costs 24 bytes plu
 state, and the directory costs 4 bytes for each service.
 
 The kernel is one value of a fixed size. Your program runs the apps, passes on their calls, and has
-the drivers.
+the drivers. Outside the allotments, it has 20 bytes for each app and service, to tell the host of a
+job that the app didn't collect.
 
 ## Using it
 
@@ -66,8 +67,8 @@ fn main() {
 | | `enter` | Opens the service's state for that app, and the lent buffer. |
 | | `status` | Gives a service's job, the ticks since that started, and any reason to stop it. The host can ask too. |
 | | `complete` | Ends the job and queues the callback. A job has to be completed or abandoned, even if its app has gone. |
-| The host | `crash`, `restart` | End an app's life, and free all that it had. |
-| | `warm_restart` | Starts an app's next life with its records, and nothing else. |
+| The host | `crash`, `restart` | End an app's life, free all that it had, and return the completed jobs that it hadn't collected. |
+| | `warm_restart` | Starts an app's next life with its records, and nothing else. It returns those jobs too. |
 | | `pass_ticks` | Says that time has passed. |
 | | `abandon_job` | Takes a service back from its driver, and returns the job that it was running. |
 | | `usage`, `life`, `has_crashed` | Report on an app. |
@@ -87,6 +88,7 @@ service's line.
 | Subscriptions, with their handlers | Dropped | Kept |
 | Data and loans | Freed | Freed |
 | Waiting requests and uncollected callbacks | Dropped | Dropped |
+| Completed jobs among those callbacks | Returned to the host | The same |
 | Running jobs | Asked to stop, and never delivered | The same |
 
 Choose `warm_restart` to get a frozen app going again, so that its receipt numbers and totals go on.
@@ -97,8 +99,60 @@ A crash frees everything, so after one, a warm restart is the same as an ordinar
 a frozen app first if you want its records.
 
 A job that's running at a warm restart can't be entered again, so what its driver hasn't yet written
-never reaches the service's state. In the demo, the valve's total leaves that pour out. What a
-driver has already copied there from the app's data stays, like the rest of its state.
+never reaches the service's state. Its driver is told `stale`, and accounts for it as for a refund.
+In the demo, the valve's total leaves that pour out. What a driver has already copied there from the
+app's data stays, like the rest of its state.
+
+### Jobs that an app never collected
+
+A card can be charged, and its app can then freeze or crash before it collects the callback. The
+app's next life hears nothing of that, so the host has to settle it. `crash`, `restart` and
+`warm_restart` return an array with a place for each service, which holds that service's uncollected
+job, if there is one. Each job is returned only once, so **settle what every such call returns.**
+
+```stet
+import kiosk/kernel { AppId, Command, Kernel, ServiceId, Uncollected }
+
+const payment = AppId(0)
+const reader = ServiceId(0)
+
+// A real host would refund each sale, or pour its water.
+fn settle(jobs: [Uncollected?]) {
+  for found in jobs {
+    job = found else continue
+    asked = job.command.argument
+    Console.print("service {u32(job.service)}: asked {asked}, answered {job.value}")
+  }
+}
+
+// The app asks for a charge, and the driver completes it with a value of 10.
+fn sell(edit board: Kernel<8192, 1, 1>, cents: u32) {
+  board.request(payment, reader, Command { operation: 1, argument: cents })
+  if board.start_job(reader) is some(job) { _ = board.complete(job, 10) }
+}
+
+fn main() {
+  var board = Kernel<8192, 1, 1>.new([8192], [64])
+  board.subscribe(payment, reader, handler: 7)
+
+  // The app freezes after a sale, so the host restarts it.
+  sell(edit board, 50)
+  settle(board.warm_restart(payment))  // service 0: asked 50, answered 10
+
+  // A stray load or store crashes the app by itself. Calling `crash` then only gets its jobs.
+  sell(edit board, 75)
+  board.store(payment, 0, "x") catch :outside_data {
+    settle(board.crash(payment))  // service 0: asked 75, answered 10
+  }
+
+  settle(board.restart(payment))  // Nothing is left to report.
+}
+```
+
+If the host doesn't call `crash` after a stray load or store, the app's restart returns those jobs
+instead. A callback that says `abandoned`, `canceled` or `timed_out` isn't reported, and nor is one
+that the app dropped by unsubscribing. Nor is a job that's still running, since its driver is told
+`stale`. What a value means is up to the driver, so a report may be of a job that did nothing.
 
 ### Canceling, and time limits
 
@@ -166,6 +220,7 @@ The demo is a water kiosk with 32 KB, whose `metering`, `display` and `payment` 
     tmp/kiosk demo/scripts/greedy.txt    # refusals, and a crash
     tmp/kiosk demo/scripts/restart.txt   # a restart in the middle of a request
     tmp/kiosk demo/scripts/warm.txt      # a warm restart, after which the receipts go on
+    tmp/kiosk demo/scripts/frozen.txt    # sales that payment never collects
     tmp/kiosk demo/scripts/hung.txt      # taking the reader back when it hangs
     tmp/kiosk demo/scripts/cancel.txt    # canceling, a time limit, and stopping a pour
 
@@ -178,6 +233,9 @@ A script has one command on each line, and `#` begins a line of comment.
     APP cancel DEVICE               memory                          DEVICE finish
     APP request DEVICE NUMBER within TICKS                          DEVICE reset
     tick TICKS                      valve shut MILLILITERS          DEVICE status
+
+A line that ends an app's life adds a report to its answer for each job that the app hadn't
+collected, as in `ok; UNCOLLECTED: reader, asked 50, answered 10`.
 
 bench/main.stet times the kernel. On a 64-bit server, a request takes about 60 ns from the call to
 its callback, and restarting one of the kiosk's apps and filling its memory takes about 200 ns. A
@@ -264,8 +322,9 @@ claims are in kernel.stet, and those about whole runs are in proved.stet.
   can pass for one of its own. "When a driver is stuck" says how to start over safely.
 - Freed data isn't wiped from the RAM until that space is handed out again. No call can read it.
 - A callback is delivered when `next_callback` returns it, and not when `complete` answers `queued`.
-  If a crash or a restart drops it in between, neither the app nor the driver is told. A host that
-  collects one to run later has to drop it if the app crashes or restarts first.
+  If a crash or a restart comes in between, only the host is told, by what that call returns. A host
+  that collects one to run later has to settle it, and not run it, if the app crashes or restarts
+  first, since the kernel won't report it.
 
 ## What's only tested
 
@@ -276,6 +335,7 @@ claims are in kernel.stet, and those about whole runs are in proved.stet.
   the two ways are only compared on long, busy runs.
 - What the demo prints, and what its drivers answer and write. Its scripts are compared with their
   saved output.
+- The examples here. test/readme.sh builds them as they're shown, and runs them.
 
 At run time, every index is still checked unless the compiler has proved it safe, and the kernel
 panics if it finds a header or a queue that it couldn't have written.
