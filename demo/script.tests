@@ -179,3 +179,13 @@ test "one app's restart doesn't report or drop another's sale" {
   expect answer_to(edit kiosk, "metering restart") == "ok"
   expect answer_to(edit kiosk, "payment collect") == "handler 7 gets 10 from the reader"
 }
+
+test "a receipt doesn't end with part of a longer, earlier one" {
+  var kiosk = kiosk_lending(12)
+  _ = play(edit kiosk, "payment write 12 x")
+  _ = charge(edit kiosk, 1000)
+  _ = play(edit kiosk, "payment collect")
+  _ = charge(edit kiosk, 5)
+  expect answer_to(edit kiosk, "payment collect") == "handler 7 gets 9 from the reader"
+  expect answer_to(edit kiosk, "payment read 0 13") == `"#2 paid 5...x"`
+}
