@@ -93,6 +93,9 @@ fn pour(edit state: [u8], milliliters: u32) -> Done {
 
 // The callback's value is how many bytes were shown.
 fn show(edit state: [u8], buffer: [u8]) -> Done {
+  claim result.value == min(buffer.size, state.size)
+  claim state[..result.value] == buffer[..result.value] and is_blank(state[result.value..])
+
   message = buffer.first_items(state.size)
   state[..message.size].copy_from(message)
   Done { value: u32(message.size), report: "showed {quoted(message)}" }
@@ -101,6 +104,10 @@ fn show(edit state: [u8], buffer: [u8]) -> Done {
 // The callback's value is the receipt's size, or 0 if it doesn't fit the buffer. Part of a receipt
 // could pass for a smaller charge's.
 fn charge(edit state: [u8], edit buffer: [u8], cents: u32) -> Done {
+  // The buffer shows this charge's whole receipt or nothing, whatever was there before.
+  claim result.value <= buffer.size and is_blank(buffer[result.value..])
+  claim result.value == 0 or buffer[..result.value] == "#{state.load_le64(0)} paid {cents}"
+
   earlier = state.load_le64(0)
   count = earlier.checked_add(1) else count_is_full(earlier)
   state.store_le64(0, count)
@@ -109,6 +116,8 @@ fn charge(edit state: [u8], edit buffer: [u8], cents: u32) -> Done {
   buffer[..size].copy_from(receipt.bytes[..size])
   Done { value: u32(size), report: "charged {cents} cents" }
 }
+
+spec fn is_blank(bytes: [u8]) -> Bool { bytes.all(byte => byte == 0) }
 
 // At one charge a nanosecond, this would take 584 years.
 fn count_is_full(_count: u64) -> never {
