@@ -38,6 +38,7 @@ fn main() {
   // The driver takes the next app's job, and completes it when its device is done.
   if board.start_job(reader) is some(job) {
     _ = board.enter(job, (edit _state, edit buffer) => {
+      buffer.fill(0)  // Or the end of an earlier receipt could read as part of this one.
       if buffer.size >= 4 { buffer[..4].copy_from("paid") }  // The app chose the buffer's size.
     })
 
@@ -233,6 +234,9 @@ A script has one command on each line, and `#` begins a line of comment.
     APP cancel DEVICE               memory                          DEVICE finish
     APP request DEVICE NUMBER within TICKS                          DEVICE reset
     tick TICKS                      valve shut MILLILITERS          DEVICE status
+
+The reader writes a receipt such as `#1 paid 50` in the lent buffer, and then zeros to the buffer's
+end. Its callback's value is the receipt's size.
 
 A line that ends an app's life adds a report to its answer for each job that the app hadn't
 collected, as in `ok; UNCOLLECTED: reader, asked 50, answered 10`.

@@ -97,7 +97,7 @@ fn show(edit state: [u8], buffer: [u8]) -> Done {
   claim state[..result.value] == buffer[..result.value] and is_blank(state[result.value..])
 
   message = buffer.first_items(state.size)
-  state[..message.size].copy_from(message)
+  overwrite(edit state, message)
   Done { value: u32(message.size), report: "showed {quoted(message)}" }
 }
 
@@ -113,8 +113,14 @@ fn charge(edit state: [u8], edit buffer: [u8], cents: u32) -> Done {
   state.store_le64(0, count)
   receipt = "#{count} paid {cents}"
   size = if receipt.size <= buffer.size { receipt.size } else { 0 }
-  buffer[..size].copy_from(receipt.bytes[..size])
+  overwrite(edit buffer, receipt.bytes[..size])
   Done { value: u32(size), report: "charged {cents} cents" }
+}
+
+// Writes the text and then zeros, or the end of a longer, earlier text would read as part of it.
+fn overwrite(edit bytes: [u8], text: [u8]) {
+  bytes[..text.size].copy_from(text)
+  bytes[text.size..].fill(0)
 }
 
 spec fn is_blank(bytes: [u8]) -> Bool { bytes.all(byte => byte == 0) }

@@ -39,7 +39,7 @@ fn receipt_for(cents: u32, buffer_size: u32) -> (u32, Text)? {
 }
 
 test "a charge of 5000 doesn't get a receipt for 50" {
-  expect receipt_for(5000, 10) == (0, "..........")
+  expect receipt_for(5000, 10) == (0, "\0".repeat(10))
   expect receipt_for(5000, 12) == (12, "#1 paid 5000")
 }
 
@@ -50,6 +50,13 @@ test "a receipt has the amount that was charged, and is left out only if it can'
   for buffer_size in 0..20 {
     (size, buffer) = try receipt_for(cents, u32(buffer_size))
     expect buffer[..size] == if whole.size <= buffer_size { whole } else { "" }
-    expect buffer[size..] == ".".repeat(buffer_size - size)
+    expect buffer[size..] == "\0".repeat(buffer_size - size)
   }
+}
+
+test "the screen keeps only its last message" {
+  var state = [u8(0); 12]
+  _ = show(edit state, "#1 paid 1000")
+  _ = show(edit state, "#2 paid 5")
+  expect quoted(state) == `"#2 paid 5..."`
 }
