@@ -189,3 +189,24 @@ test "a receipt doesn't end with part of a longer, earlier one" {
   expect answer_to(edit kiosk, "payment collect") == "handler 7 gets 9 from the reader"
   expect answer_to(edit kiosk, "payment read 0 13") == `"#2 paid 5...x"`
 }
+
+const declined = "charged nothing, since the receipt doesn't fit; a callback is queued for payment"
+
+test "a charge whose receipt doesn't fit isn't made, and uses no receipt number" {
+  var kiosk = kiosk_lending(10)
+  _ = charge(edit kiosk, 50)
+  _ = play(edit kiosk, "payment collect")
+  expect charge(edit kiosk, 500) == declined
+  expect answer_to(edit kiosk, "payment collect") == "handler 7 gets 0 from the reader"
+  expect answer_to(edit kiosk, "payment read 0 10") == `".........."`
+  expect charge(edit kiosk, 75) == "charged 75 cents; a callback is queued for payment"
+  expect answer_to(edit kiosk, "payment read 0 10") == `"#2 paid 75"`
+}
+
+test "an app that doesn't lend again after a warm restart isn't charged" {
+  var kiosk = kiosk_lending(32)
+  _ = charge(edit kiosk, 50)
+  play_all(edit kiosk, ["payment collect", "payment restart warm"])
+  expect charge(edit kiosk, 75) == declined
+  expect answer_to(edit kiosk, "payment restart") == "ok; UNCOLLECTED: reader, asked 75, answered 0"
+}
