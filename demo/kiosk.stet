@@ -108,6 +108,13 @@ fn charge(edit state: [u8], edit buffer: [u8], cents: u32) -> Done {
   claim result.value <= buffer.size and is_blank(buffer[result.value..])
   claim result.value == 0 or buffer[..result.value] == "#{state.load_le64(0)} paid {cents}"
 
+  // An app that's answered 0 can ask again, since nothing was charged or counted.
+  claim if result.value == 0 {
+    state == old state and result.report.starts_with("charged nothing")
+  } else {
+    state.load_le64(0) == (old state).load_le64(0) + 1 and result.report == "charged {cents} cents"
+  }
+
   earlier = state.load_le64(0)
   count = earlier.checked_add(1) else count_is_full(earlier)
   state.store_le64(0, count)
