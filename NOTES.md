@@ -28,7 +28,8 @@ These cover completing a job, abandoning one, canceling, passing ticks and both 
 15. After a warm restart, neither the app nor a driver can reach the data that it had before.
 16. Each completed job's callback is either collected by its app or reported to the host, exactly
     once, unless the app unsubscribes first.
-17. A receipt never shows anything but its own charge.
+17. A receipt never shows anything but its own charge, and a reader that answers an app 0 has charged
+    nothing.
 
 ## Other rules
 - The kernel is a value that its host drives. No microcontroller target is wanted.
@@ -91,8 +92,6 @@ These cover completing a job, abandoning one, canceling, passing ticks and both 
 - The demo's valve pours nothing, and answers 0, if the app's total would pass 2^64 - 1 ml.
 - The demo's receipts are numbered for each app, and start again after a crash or an ordinary
   restart.
-- The demo's reader still charges if the receipt doesn't fit the lent buffer, but fills it with
-  zeros, and answers 0.
 - A script's `DEVICE reset` abandons that device's job, and its driver forgets the job.
 - A script's `valve shut` pours the amount given, or the amount asked for if that's less, whether or
   not the job was asked to stop. `DEVICE finish` does the whole job, even if it was.

@@ -236,7 +236,8 @@ A script has one command on each line, and `#` begins a line of comment.
     tick TICKS                      valve shut MILLILITERS          DEVICE status
 
 The reader writes a receipt such as `#1 paid 50` in the lent buffer, and then zeros to the buffer's
-end. Its callback's value is the receipt's size.
+end. Its callback's value is the receipt's size. If the whole receipt doesn't fit, or nothing is
+lent, it charges nothing, uses no receipt number, fills the buffer with zeros and answers 0.
 
 A line that ends an app's life adds a report to its answer for each job that the app hadn't
 collected, as in `ok; UNCOLLECTED: reader, asked 50, answered 10`.

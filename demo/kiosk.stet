@@ -101,14 +101,15 @@ fn show(edit state: [u8], buffer: [u8]) -> Done {
   Done { value: u32(message.size), report: "showed {quoted(message)}" }
 }
 
-// The callback's value is the receipt's size, or 0 if it doesn't fit the buffer. Part of a receipt
-// could pass for a smaller charge's.
+// The callback's value is the receipt's size. If that doesn't fit the buffer, nothing is charged
+// and the value is 0, since part of a receipt could pass for a smaller charge's.
 fn charge(edit state: [u8], edit buffer: [u8], cents: u32) -> Done {
   // The buffer shows this charge's whole receipt or nothing, whatever was there before.
   claim result.value <= buffer.size and is_blank(buffer[result.value..])
   claim result.value == 0 or buffer[..result.value] == "#{state.load_le64(0)} paid {cents}"
 
   // An app that's answered 0 can ask again, since nothing was charged or counted.
+  claim (result.value == 0) == ("#{(old state).load_le64(0) + 1} paid {cents}".size > buffer.size)
   claim if result.value == 0 {
     state == old state and result.report.starts_with("charged nothing")
   } else {
@@ -117,11 +118,15 @@ fn charge(edit state: [u8], edit buffer: [u8], cents: u32) -> Done {
 
   earlier = state.load_le64(0)
   count = earlier.checked_add(1) else count_is_full(earlier)
-  state.store_le64(0, count)
   receipt = "#{count} paid {cents}"
-  size = if receipt.size <= buffer.size { receipt.size } else { 0 }
-  overwrite(edit buffer, receipt.bytes[..size])
-  Done { value: u32(size), report: "charged {cents} cents" }
+  if receipt.size > buffer.size {
+    buffer.fill(0)
+    return Done { value: 0, report: "charged nothing, since the receipt doesn't fit" }
+  }
+
+  state.store_le64(0, count)
+  overwrite(edit buffer, receipt)
+  Done { value: u32(receipt.size), report: "charged {cents} cents" }
 }
 
 // Writes the text and then zeros, or the end of a longer, earlier text would read as part of it.

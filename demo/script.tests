@@ -34,7 +34,7 @@ expect answer(["payment read 0 1"]) == "CRASHED: that isn't inside the app's dat
 
 test "a driver copes with an app that has lent nothing" {
   served = answer(["payment request reader 5", "reader start", "reader finish"])
-  expect served == "charged 5 cents; payment isn't subscribed"
+  expect served == "charged nothing, since the receipt doesn't fit; payment isn't subscribed"
 }
 
 test "resetting a device abandons its job, and the app is told" {

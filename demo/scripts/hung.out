@@ -1,8 +1,12 @@
 # Payment asks for a charge of 50 cents, and the reader never answers. Metering has to wait.
-payment subscribe reader 7           ok, and a record of 536 bytes is carved
+payment resize 64                    ok
+payment lend reader 0 32             ok, and a record of 536 bytes is carved
+payment subscribe reader 7           ok
 payment request reader 50            ok
 reader start                         serves payment
-metering request reader 20           ok, and a record of 536 bytes is carved
+metering resize 64                   ok
+metering lend reader 0 32            ok, and a record of 536 bytes is carved
+metering request reader 20           ok
 reader start                         still busy
 
 # The host resets the reader and abandons its job, so metering is served.

@@ -1,7 +1,11 @@
 # Payment asks for a charge of 50 cents, and the reader never answers. Metering has to wait.
+payment resize 64
+payment lend reader 0 32
 payment subscribe reader 7
 payment request reader 50
 reader start
+metering resize 64
+metering lend reader 0 32
 metering request reader 20
 reader start
 
