@@ -35,3 +35,48 @@ example 'board.next_callback(payment)' > src/main.stet
 expect_output <<'END'
 handler 7 gets 50
 END
+
+# The timer gets a host whose valve keeps a total, and has poured 350 ml whenever it's stopped.
+{
+  echo 'import kiosk/kernel { AppId, Command, Kernel, ServiceId }'
+  example 'fn on_timer('
+  cat <<'END'
+
+const app = AppId(0)
+const valve = ServiceId(0)
+
+type Board = Kernel<16384, 2, 1>
+
+fn shut_the_valve() -> u32 { 350 }
+fn reset_the_valve() {}
+
+fn start_pour(limit: u16?) -> Board {
+  var board = Board.new([8192, 8192], [8])
+  board.subscribe(app, valve, 1)
+  board.request(app, valve, Command { operation: 0, argument: 400 }, limit)
+  _ = board.start_job(valve)
+  board
+}
+
+// Pours 300 ml, and returns the total.
+fn pour_more(edit board: Board) -> u64? {
+  board.request(app, valve, Command { operation: 0, argument: 300 })
+  board.enter(try board.start_job(valve), (edit state, edit _) => {
+    state.store_le64(0, state.load_le64(0) + 300)
+    state.load_le64(0)
+  })
+}
+
+fn main() {}
+
+test "a pour that's canceled or times out is counted" {
+  is_canceled = each(true, false)
+  var board = start_pour(limit: if is_canceled { none } else { 0 })
+  if is_canceled { expect board.cancel(app, valve) == :stopping }
+  on_timer(edit board, 1)
+  expect board.next_callback(app)?.ending == :completed(350)
+  expect pour_more(edit board) == 650
+}
+END
+} > src/main.stet
+stet test
