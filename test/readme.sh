@@ -48,7 +48,7 @@ const valve = ServiceId(0)
 type Board = Kernel<16384, 2, 1>
 
 fn shut_the_valve() -> u32 { 350 }
-fn reset_the_valve() {}
+fn reset_the_valve() -> ignorable u32 { 350 }
 
 fn start_pour(limit: u16?) -> Board {
   var board = Board.new([8192, 8192], [8])
@@ -75,6 +75,19 @@ test "a pour that's canceled or times out is counted" {
   if is_canceled { expect board.cancel(app, valve) == :stopping }
   on_timer(edit board, 1)
   expect board.next_callback(app)?.ending == :completed(350)
+  expect pour_more(edit board) == 650
+}
+
+test "however the timer ends a pour, its water is counted once" (
+  limit: u16?,
+  is_canceled: Bool,
+  timer_calls: List<u16>,
+) {
+  var board = start_pour(limit)
+  if is_canceled { _ = board.cancel(app, valve) }
+  for ticks in timer_calls { on_timer(edit board, ticks) }
+  on_timer(edit board, longest_pour + 1)
+  expect board.next_callback(app) is not none
   expect pour_more(edit board) == 650
 }
 END
