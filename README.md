@@ -167,7 +167,8 @@ ticks have passed since the request was accepted. Either way:
   gives the first reason that arose: `canceled`, `timed_out`, or `app_gone` after a crash or
   restart. It still has to be completed or abandoned, and that's what its callback says.
 
-So the host passes ticks, and looks at each service's status:
+So the host passes ticks, and looks at each service's status. Here the valve's driver keeps each
+app's total in its state, and stopping the valve either way returns what its meter has counted.
 
 ```stet
 const longest_pour = 6000  // In ticks, whose length is the host's choice.
@@ -175,14 +176,20 @@ const longest_pour = 6000  // In ticks, whose length is the host's choice.
 fn on_timer(edit board: Kernel<16384, 2, 1>, ticks: u32) {
   board.pass_ticks(ticks)
   status = board.status(valve) else return
-  if status.ticks > longest_pour {
-    // The device has run too long, and may have hung.
-    reset_the_valve()
+  may_have_hung = status.ticks > longest_pour
+  if not may_have_hung and status.stop is none { return }
+  milliliters = if may_have_hung { reset_the_valve() } else { shut_the_valve() }
+
+  // The water has to be counted now, since a job that has ended can't be entered.
+  counted = board.enter(status.job, (edit state, edit _) => {
+    state.store_le64(0, state.load_le64(0) + milliliters)
+  })
+
+  if counted is none { Console.print("{milliliters} ml were poured for an app that has gone") }
+  if may_have_hung {
     _ = board.abandon_job(valve)
-  } else if status.stop is not none {
-    // The app hears how much was really poured.
-    milliliters = shut_the_valve()
-    _ = board.complete(status.job, milliliters)
+  } else {
+    _ = board.complete(status.job, milliliters)  // The app hears how much was really poured.
   }
 }
 ```
@@ -340,7 +347,7 @@ claims are in kernel.stet, and those about whole runs are in proved.stet.
   the two ways are only compared on long, busy runs.
 - What the demo prints, and what its drivers answer and write. Its scripts are compared with their
   saved output.
-- The examples here. test/readme.sh builds them as they're shown, and runs them.
+- The two whole programs here, and the timer. test/readme.sh runs them as they're shown.
 
 At run time, every index is still checked unless the compiler has proved it safe, and the kernel
 panics if it finds a header or a queue that it couldn't have written.

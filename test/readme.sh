@@ -48,7 +48,7 @@ const valve = ServiceId(0)
 type Board = Kernel<16384, 2, 1>
 
 fn shut_the_valve() -> u32 { 350 }
-fn reset_the_valve() -> ignorable u32 { 350 }
+fn reset_the_valve() -> u32 { 350 }
 
 fn start_pour(limit: u16?) -> Board {
   var board = Board.new([8192, 8192], [8])
@@ -87,8 +87,15 @@ test "however the timer ends a pour, its water is counted once" (
   if is_canceled { _ = board.cancel(app, valve) }
   for ticks in timer_calls { on_timer(edit board, ticks) }
   on_timer(edit board, longest_pour + 1)
-  expect board.next_callback(app) is not none
+  expect board.next_callback(app)?.ending is some(:completed(350) | :abandoned)
   expect pour_more(edit board) == 650
+}
+
+test "a pour whose app has gone is stopped, and isn't counted for the next life" {
+  var board = start_pour(limit: none)
+  board.warm_restart(app)
+  on_timer(edit board, 1)
+  expect board.next_callback(app) is none and pour_more(edit board) == 300
 }
 END
 } > src/main.stet
