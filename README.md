@@ -293,6 +293,9 @@ claims are in kernel.stet, and those about whole runs are in proved.stet.
   the order that their limits ran out, and then by service. `next_callback` takes the oldest, with
   the app's latest handler. The app hears of every one, unless it first unsubscribes, crashes or has
   either kind of restart.
+- **Each completed job's callback is collected by its app or reported to the host, exactly once,**
+  unless the app unsubscribes first. A report has the job's service, its command and the driver's
+  value, and nothing else is ever reported. That holds through a stray `load` or `store` too.
 - **Abandoning frees the service, whatever became of the driver or the app.** It returns the job
   that was running, and the service can then start another if any app is waiting. It changes no
   app's data, loan, subscription, service state, use of memory or place in line. An app that isn't
@@ -315,6 +318,14 @@ claims are in kernel.stet, and those about whole runs are in proved.stet.
 - **Nothing that an app asks for makes the kernel panic.** The kernel's own code never allocates in
   a native build, and always ends.
 
+The demo's drivers have claims of their own, in demo/kiosk.stet.
+
+- **A receipt shows only its own charge.** The reader leaves that charge's whole receipt and then
+  zeros in the buffer, or only zeros. The screen keeps what fits of its last message, and then
+  zeros.
+- **A reader that answers 0 has charged nothing,** and used no receipt number. It answers 0 exactly
+  when the receipt doesn't fit, and otherwise answers the receipt's size.
+
 ### Where the proofs stop
 
 - What's said of `enter` is proved with this folder's drivers, and not with yours. The proofs about
@@ -330,6 +341,9 @@ claims are in kernel.stet, and those about whole runs are in proved.stet.
   has.
 - Time passes only when the host calls `pass_ticks`. So a host that saves ticks up has to pass them
   before its next call, or a new request could time out early, and an overdue one could start.
+- A report is made when `crash`, `restart` or `warm_restart` returns it. Acting on it is up to the
+  host.
+- A receipt is in the app's own data, so the app can change it, or lend the screen only part of it.
 - The proofs are about one kernel. A job from another, such as the one before a second `Kernel.new`,
   can pass for one of its own. "When a driver is stuck" says how to start over safely.
 - Freed data isn't wiped from the RAM until that space is handed out again. No call can read it.
@@ -345,8 +359,9 @@ claims are in kernel.stet, and those about whole runs are in proved.stet.
   services and a thousand services.
 - That many ticks at once do the same as passing them singly. What any one call does is proved, but
   the two ways are only compared on long, busy runs.
-- What the demo prints, and what its drivers answer and write. Its scripts are compared with their
-  saved output.
+- What the demo prints, what its valve answers and counts, and that each driver's answer is passed
+  on to the kernel. Its scripts are compared with their saved output, and drawn ones with a ledger
+  of the jobs that were completed.
 - The two whole programs here, and the timer. test/readme.sh runs them as they're shown.
 
 At run time, every index is still checked unless the compiler has proved it safe, and the kernel

@@ -205,6 +205,12 @@ pub type Kernel<ram_size, app_count, service_count> {
     }
   }
 
+  // Only the calls that are named here change an app's uncollected jobs, so those outlast a stray
+  // load or store.
+  claim every pub method except [complete, next_callback, subscribe, crash, restart, warm_restart] {
+    every app in 0..@slots.size { @uncollected(app) == (old self).uncollected(app) }
+  }
+
   // A record lasts for the app's life. These three calls say when they carve one.
   claim every pub method except [lend, subscribe, request] {
     every app in 0..@slots.size {
@@ -298,6 +304,7 @@ pub fn Kernel.new(
     (every at, slot in result.slots {
       slot.process.layout.allotment == allotments[at]
         and result.has_nothing(at)
+        and slot.uncollected == [none; service_count]
         and not slot.process.has_crashed
     }) and every at, device in result.devices { device == Device { state_size: state_sizes[at] } }
   }
@@ -315,6 +322,7 @@ pub fn Kernel.new(
         and slot.process.newest_callback is none
         and slot.process.queue.is_empty()
         and slot.process.layout.data_end == 0
+        and slot.uncollected == [none; service_count]
         and not slot.process.has_crashed
     }
 
@@ -362,6 +370,7 @@ pub fn Kernel.life(self, app: AppId) -> Int { @process(app).life }
 pub fn Kernel.crash(edit self, app: AppId) -> ignorable [Uncollected?; service_count] {
   claim @changed_only(app, old self)
   claim @has_crashed(app) and @life(app) == (old self).life(app) and @has_nothing(u32(app))
+  claim @has_reported(u32(app), result, old self)
 
   @in_app(app, (edit process, edit memory) => process.crash(edit memory))
   @take_uncollected(app)
@@ -373,6 +382,7 @@ pub fn Kernel.restart(edit self, app: AppId) -> ignorable [Uncollected?; service
   claim @life(app) == (old self).life(app) + 1 and not @has_crashed(app)
   claim @usage(app).data == 0 and not @has_callback(u32(app))
   claim every service in 0..service_count { not @has_record(u32(app), service) }
+  claim @has_reported(u32(app), result, old self)
 
   @in_app(app, (edit process, edit memory) => process.restart(edit memory))
   @take_uncollected(app)
@@ -394,6 +404,7 @@ pub fn Kernel.warm_restart(edit self, app: AppId) -> ignorable [Uncollected?; se
   }
 
   claim if (old self).has_crashed(app) { @has_nothing(me) }
+  claim @has_reported(me, result, old self)
 
   @in_app(app, (edit process, edit memory) => process.warm_restart(edit memory))
   @take_uncollected(app)
@@ -512,6 +523,12 @@ pub fn Kernel.subscribe(edit self, app: AppId, service: ServiceId, handler: u32?
     @moved_only(u32(app), u32(service), now, old self)
   }
 
+  claim if succeeds {
+    jobs = (old self).uncollected(u32(app))
+    @uncollected(u32(app))
+      == if handler is none { jobs.with_item_at(u32(service), none) } else { jobs }
+  }
+
   known = @service(service)
   @as_app(app, (edit process, edit memory) => process.subscribe(edit memory, known, handler))
   if handler is none { @slots[u32(app)].uncollected[u32(service)] = none }
@@ -608,6 +625,8 @@ pub fn Kernel.next_callback(edit self, app: AppId) -> Callback? {
       and @header(u32(app), u32(service)).handler == handler
       and (old self).stage(u32(app), u32(service)) == :ended(ending)
       and @moved_only(u32(app), u32(service), :idle, old self)
+      and @uncollected(u32(app))
+        == (old self).uncollected(u32(app)).with_item_at(u32(service), none)
   } else {
     identical(self, old self)
   }
@@ -776,6 +795,14 @@ pub fn Kernel.complete(edit self, job: Job, value: u32) -> Outcome {
   }
 
   claim if result is :queued | :not_subscribed { @has_ended(job, :completed(value), old self) }
+
+  // If the app has a callback to collect, the job is kept for the host too.
+  claim if result is not :not_running {
+    jobs = (old self).uncollected(u32(job.app))
+    kept = Uncollected { service: job.service, command: job.command, value }
+    @uncollected(u32(job.app))
+      == if result is :queued { jobs.with_item_at(u32(job.service), kept) } else { jobs }
+  }
 
   if not @is_running(job) { return :not_running }
   outcome = @end_job(job, :completed(value))
@@ -976,6 +1003,19 @@ internal spec fn Kernel.header(self, app: Int, service: Int) -> Header {
 
 // The callbacks that the app has yet to collect, oldest first.
 internal spec fn Kernel.callbacks(self, app: Int) -> [Notice] { @slots[app].process.queue }
+
+// For each service, the completed job that neither the app nor the host has heard of.
+pub spec fn Kernel.uncollected(self, app: Int) -> [Uncollected?] { @slots[app].uncollected }
+
+// Whether these were the app's uncollected jobs, and none of them is left to be reported again.
+pub spec fn Kernel.has_reported(
+  self,
+  app: Int,
+  jobs: [Uncollected?],
+  before: Kernel<ram_size, app_count, service_count>,
+) -> Bool {
+  jobs == before.uncollected(app) and every job in @uncollected(app) { job is none }
+}
 
 pub spec fn Kernel.has_nothing(self, app: Int) -> Bool {
   @data(app).is_empty()

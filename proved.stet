@@ -1,7 +1,7 @@
 // Laws about whole runs of the kernel. This file is only here for its proofs, and can't be imported
 // by the package's users. A proof is for one size of kernel at a time, so these use a kiosk's.
 
-import ./kernel { AppId, Command, Ending, Job, Kernel, Refusal, ServiceId }
+import ./kernel { AppId, Command, Ending, Job, Kernel, Refusal, ServiceId, Uncollected }
 import ./process
 import ./record { Request }
 
@@ -404,6 +404,10 @@ pub fn serves_after_abandoning(edit board: Board, service: ServiceId) -> Bool {
   claim result == any app in 0..3 { (old board).is_waiting(app, u32(service)) }
 
   _ = board.abandon_job(service)
+  prove every app in 0..3 {
+    board.waiting(app, u32(service)) == (old board).waiting(app, u32(service))
+  }
+
   board.start_job(service) is not none
 }
 
@@ -515,6 +519,84 @@ spec fn Turn.asks(self, app: AppId, service: ServiceId) -> Bool {
 spec fn untold(board: Board, job: Job) -> Int {
   queued = board.callbacks(u32(job.app)).count(it => it.service == job.service)
   if board.is_current(job) { queued + 1 } else { queued }
+}
+
+// Each completed job's callback is collected by its app or reported to the host, exactly once,
+// unless the app unsubscribes first. `owed` is the job that the service last completed for the app,
+// until one of those happens. Through any run, each of them finds just what's owed.
+pub fn loses_no_completed_job(
+  edit board: Board,
+  app: AppId,
+  service: ServiceId,
+  turns: [Turn],
+) -> Bool {
+  spec me = Int(u32(app))
+  spec line = Int(u32(service))
+  proved require me < 3 and line < 3 and owes(board, me, line, none)
+  claim result
+
+  var owed: Uncollected? = none
+  for turn in turns {
+    invariant owes(board, me, line, owed)
+
+    if not keeps_account(edit board, app, service, turn, edit owed) { return false }
+  }
+
+  board.restart(app)[u32(service)] == owed
+}
+
+// Takes a turn, and returns whether what the app or the host heard in it was what was owed.
+fn keeps_account(
+  edit board: Board,
+  app: AppId,
+  service: ServiceId,
+  turn: Turn,
+  edit owed: Uncollected?,
+) -> Bool {
+  spec me = Int(u32(app))
+  spec line = Int(u32(service))
+  proved require me < 3 and line < 3 and owes(board, me, line, owed)
+  claim result and owes(board, me, line, owed)
+
+  is_own = turn.app == app
+  match turn.step {
+    :complete(job, value) if job.app == app and job.service == service => {
+      if board.complete(job, value) is not :queued { return true }
+      replace(edit owed, Uncollected { service, command: job.command, value }) is none
+    }
+    :next_callback if is_own => {
+      callback = board.next_callback(app) else return owed is none or board.has_crashed(app)
+      if callback.service != service { return true }
+      :completed(value) = callback.ending else return owed is none
+      owed.take()?.value == value
+    }
+    :subscribe(id, none) if is_own and id == service => {
+      board.subscribe(app, service, none) catch _ { return true }
+      owed = none
+      true
+    }
+    :crash if is_own => board.crash(app)[u32(service)] == owed.take()
+    :restart if is_own => board.restart(app)[u32(service)] == owed.take()
+    :warm_restart if is_own => board.warm_restart(app)[u32(service)] == owed.take()
+    else => {
+      _ = take_step(edit board, turn.app, turn.step)
+      prove turn.explains(me, line, board, old board)
+      prove board.uncollected(me)[line] == owed by { cases turn.step }
+      prove board.lives_on(me, old board) or board.has_crashed(app) by { cases turn.step }
+      prove owes(board, me, line, owed) by { cases turn.step }
+      true
+    }
+  }
+}
+
+// Whether this is the job that's kept for the host and, unless the app has crashed, queued for it.
+spec fn owes(board: Board, app: Int, service: Int, owed: Uncollected?) -> Bool {
+  board.uncollected(app)[service] == owed
+    and if board.stage(app, service) is :ended(:completed(value)) {
+      owed?.value == value
+    } else {
+      owed is none or board.has_crashed(AppId(u32(app)))
+    }
 }
 
 // One request, and what its app and the drivers have seen of it so far.
