@@ -392,9 +392,18 @@ pub fn is_completed_once(
   for turn in turns {
     invariant board.is_over(job)
 
-    if take_step(edit board, turn.app, turn.step) == job { return false }
+    spec before = board
+    abandoned = take_step(edit board, turn.app, turn.step)
+
+    // These steps make the proof quicker.
+    prove if abandoned is some(it) { before.is_current(it) } by { cases turn.step }
+    prove board.is_over(job) by { cases turn.step }
+    prove not before.is_current(job)
+    prove abandoned != job
+    if abandoned == job { return false }
   }
 
+  prove not board.is_current(job)  // This makes the proof quicker too.
   board.complete(job, second) is :not_running
 }
 
@@ -404,8 +413,15 @@ pub fn serves_after_abandoning(edit board: Board, service: ServiceId) -> Bool {
   claim result == any app in 0..3 { (old board).is_waiting(app, u32(service)) }
 
   _ = board.abandon_job(service)
+
+  // These steps make the proof quicker.
+  prove every app in 0..3 { board.lives_on(app, old board) }
   prove every app in 0..3 {
     board.waiting(app, u32(service)) == (old board).waiting(app, u32(service))
+  }
+
+  prove every app in 0..3 {
+    board.is_waiting(app, u32(service)) == (old board).is_waiting(app, u32(service))
   }
 
   board.start_job(service) is not none
@@ -537,6 +553,7 @@ pub fn loses_no_completed_job(
 
   var owed: Uncollected? = none
   for turn in turns {
+    // The kernel keeps just what's owed, for the host and for the app.
     invariant owes(board, me, line, owed)
 
     if not keeps_account(edit board, app, service, turn, edit owed) { return false }
