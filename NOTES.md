@@ -28,8 +28,8 @@ These cover completing a job, abandoning one, canceling, passing ticks and both 
 15. After a warm restart, neither the app nor a driver can reach the data that it had before.
 16. Each completed job's callback is either collected by its app or reported to the host, exactly
     once, unless the app unsubscribes first.
-17. A receipt never shows anything but its own charge, and a reader that answers an app 0 has charged
-    nothing.
+17. A receipt never shows anything but its own charge, and a reader that answers an app 0 has
+    charged nothing.
 
 ## Other rules
 - The kernel is a value that its host drives. No microcontroller target is wanted.

@@ -12,8 +12,8 @@ request and queued callback all live in that record. A record costs 24 bytes plu
 state, and the directory costs 4 bytes for each service.
 
 The kernel is one value of a fixed size. Your program runs the apps, passes on their calls, and has
-the drivers. Outside the allotments, it has 20 bytes for each app and service, to tell the host of a
-job that the app didn't collect.
+the drivers. Outside the allotments, it has about 20 bytes for each pair of an app and a service, to
+tell the host of a job that the app didn't collect.
 
 ## Using it
 
