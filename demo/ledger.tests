@@ -2,8 +2,8 @@
 // completions that were queued. Each has to be collected or reported once, however a life ends.
 
 import random
+import ./helpers { answer_to }
 import ./kiosk { App, Device, Kiosk }
-import ./script { play }
 
 type Ledger {
   kiosk: Kiosk,
@@ -16,7 +16,7 @@ type Ledger {
 // Plays a line, and checks that it reports just what's owed to an app whose life it ends.
 fn Ledger.play(edit self, line: Str) -> Text {
   before = @lives()
-  answer: Text = play(edit @kiosk, line)[line.size..].trim()
+  answer = answer_to(edit @kiosk, line)
   var reports = List<Text>()
   for at, app in App.all {
     if @lives()[at] == before[at] { continue }

@@ -1,59 +1,62 @@
 import kernel { Usage }
+import ./helpers { answer_to, kiosk_after, play_all }
 
-// Returns the answer to the last line.
-fn answer(lines: [Str]) -> Text {
-  var kiosk = Kiosk.new(), output = ""
-  for line in lines { output = play(edit kiosk, line) }
-  output[37..]
+// Returns what a new kiosk answers to a line.
+fn first_answer(line: Str) -> Text {
+  var kiosk = Kiosk.new()
+  answer_to(edit kiosk, line)
 }
 
-expect answer(["toaster start"]) fails BadLine.unknown_command
-expect answer(["payment"]) fails BadLine.unknown_command
-expect answer(["valve open"]) fails BadLine.unknown_command
-expect answer(["payment request toaster 1"]) fails BadLine.unknown_device("toaster")
-expect answer(["payment resize 4294967296"]) fails BadLine.bad_number("4294967296")
-expect answer(["payment read 0 65536"]) fails BadLine.bad_number("65536")
-expect answer(["payment request reader 50 within 65536"]) fails BadLine.bad_number("65536")
-expect answer(["payment request reader 50 within"]) fails BadLine.unknown_command
-expect answer(["payment cancel toaster"]) fails BadLine.unknown_device("toaster")
-expect answer(["tick 4294967296"]) fails BadLine.bad_number("4294967296")
-expect answer(["tick"]) fails BadLine.unknown_command
-expect answer(["valve shut 4294967296"]) fails BadLine.bad_number("4294967296")
-expect answer(["reader shut 5"]) fails BadLine.unknown_command
-expect answer(["payment restart cold"]) fails BadLine.unknown_command
-expect answer(["payment restart warm now"]) fails BadLine.unknown_command
+expect first_answer("toaster start") fails BadLine.unknown_command
+expect first_answer("payment") fails BadLine.unknown_command
+expect first_answer("valve open") fails BadLine.unknown_command
+expect first_answer("payment request toaster 1") fails BadLine.unknown_device("toaster")
+expect first_answer("payment resize 4294967296") fails BadLine.bad_number("4294967296")
+expect first_answer("payment read 0 65536") fails BadLine.bad_number("65536")
+expect first_answer("payment request reader 50 within 65536") fails BadLine.bad_number("65536")
+expect first_answer("payment request reader 50 within") fails BadLine.unknown_command
+expect first_answer("payment cancel toaster") fails BadLine.unknown_device("toaster")
+expect first_answer("tick 4294967296") fails BadLine.bad_number("4294967296")
+expect first_answer("tick") fails BadLine.unknown_command
+expect first_answer("valve shut 4294967296") fails BadLine.bad_number("4294967296")
+expect first_answer("reader shut 5") fails BadLine.unknown_command
+expect first_answer("payment restart cold") fails BadLine.unknown_command
+expect first_answer("payment restart warm now") fails BadLine.unknown_command
 
-expect answer(["valve start"]) == "nobody is waiting"
-expect answer(["valve finish"]) == "it has no job"
-expect answer(["valve shut 5"]) == "it has no job"
-expect answer(["tick 4294967295"]) == "ok"
-expect answer(["payment crash", "payment restart warm"]) == "ok"
-expect answer(["payment crash", "payment cancel reader"]) == "REFUSED: the app has crashed"
-expect answer(["payment lend reader 0 1"]) == "REFUSED: that isn't inside the app's data"
-expect answer(["payment read 0 1"]) == "CRASHED: that isn't inside the app's data"
+expect first_answer("valve start") == "nobody is waiting"
+expect first_answer("valve finish") == "it has no job"
+expect first_answer("valve shut 5") == "it has no job"
+expect first_answer("tick 4294967295") == "ok"
+expect first_answer("payment lend reader 0 1") == "REFUSED: that isn't inside the app's data"
+expect first_answer("payment read 0 1") == "CRASHED: that isn't inside the app's data"
+
+test "a crashed app is refused, and can have a warm restart" {
+  var kiosk = kiosk_after(["payment crash"])
+  expect answer_to(edit kiosk, "payment cancel reader") == "REFUSED: the app has crashed"
+  expect answer_to(edit kiosk, "payment restart warm") == "ok"
+}
 
 test "a driver copes with an app that has lent nothing" {
-  served = answer(["payment request reader 5", "reader start", "reader finish"])
-  expect served == "charged nothing, since the receipt doesn't fit; payment isn't subscribed"
+  var kiosk = kiosk_after(["payment request reader 5", "reader start"])
+  expect answer_to(edit kiosk, "reader finish")
+    == "charged nothing, since the receipt doesn't fit; payment isn't subscribed"
 }
 
 test "resetting a device abandons its job, and the app is told" {
-  var kiosk = Kiosk.new()
-  for line in ["payment subscribe reader 7", "payment request reader 50", "reader start"] {
-    _ = play(edit kiosk, line)
-  }
-
-  expect play(edit kiosk, "reader reset")[37..] == "ABANDONED: the job was for payment"
-  expect play(edit kiosk, "reader finish")[37..] == "it has no job"
-  expect play(edit kiosk, "reader reset")[37..] == "it has no job"
-  expect play(edit kiosk, "payment collect")[37..]
+  var kiosk =
+    kiosk_after(["payment subscribe reader 7", "payment request reader 50", "reader start"])
+  expect answer_to(edit kiosk, "reader reset") == "ABANDONED: the job was for payment"
+  expect answer_to(edit kiosk, "reader finish") == "it has no job"
+  expect answer_to(edit kiosk, "reader reset") == "it has no job"
+  expect answer_to(edit kiosk, "payment collect")
     == "handler 7 is told that the reader's job was abandoned"
-  expect play(edit kiosk, "reader start")[37..] == "nobody is waiting"
+  expect answer_to(edit kiosk, "reader start") == "nobody is waiting"
 }
 
 test "resetting one device leaves another's job running" {
-  poured = answer(["metering request valve 5", "valve start", "reader reset", "valve finish"])
-  expect poured == "poured 5 ml, 5 ml in all; metering isn't subscribed"
+  var kiosk = kiosk_after(["metering request valve 5", "valve start", "reader reset"])
+  expect answer_to(edit kiosk, "valve finish")
+    == "poured 5 ml, 5 ml in all; metering isn't subscribed"
 }
 
 test "a status shows why its job should stop" {
@@ -65,56 +68,41 @@ test "a status shows why its job should stop" {
     ("metering restart warm", "0 ticks; STOP: the app has gone"),
   )
 
-  status = answer(["metering request valve 5 within 30", "valve start", line, "valve status"])
-  expect status == "serving metering for {shown}"
+  var kiosk = kiosk_after(["metering request valve 5 within 30", "valve start", line])
+  expect answer_to(edit kiosk, "valve status") == "serving metering for {shown}"
 }
 
 test "shutting the valve never pours more than was asked for" {
   (shut_at, poured) = each((0, 0), (4, 4), (5, 5), (6, 5), (4_294_967_295, 5))
-  expect answer(["metering request valve 5", "valve start", "valve shut {shut_at}"])
+  var kiosk = kiosk_after(["metering request valve 5", "valve start"])
+  expect answer_to(edit kiosk, "valve shut {shut_at}")
     == "poured {poured} ml, {poured} ml in all; metering isn't subscribed"
 }
 
 test "shutting the valve frees it, even if its app has gone" {
-  lines = ["metering request valve 5", "valve start", "metering crash", "valve shut 2"]
-  expect answer(lines) == "DROPPED: it was for an earlier life of metering"
-  expect answer(lines.list() + ["valve start"]) == "nobody is waiting"
-}
-
-// Has the valve pour for metering, and returns the answer to `valve finish`.
-fn pour(edit kiosk: Kiosk, milliliters: Int) -> Text {
-  _ = play(edit kiosk, "metering request valve {milliliters}")
-  _ = play(edit kiosk, "valve start")
-  play(edit kiosk, "valve finish")[37..]
+  var kiosk = kiosk_after(["metering request valve 5", "valve start", "metering crash"])
+  expect answer_to(edit kiosk, "valve shut 2") == "DROPPED: it was for an earlier life of metering"
+  expect answer_to(edit kiosk, "valve start") == "nobody is waiting"
 }
 
 test "the valve's total goes on after warm restarts, and starts over after an ordinary one" {
-  var kiosk = Kiosk.new()
   metering = App.metering.id()
-  _ = pour(edit kiosk, 500)
-  for _ in 0..2 { _ = play(edit kiosk, "metering restart warm") }
+  pour_300 = ["metering request valve 300", "valve start", "valve finish"]
+  var kiosk = kiosk_after(["metering request valve 500", "valve start", "valve finish"])
+  play_all(edit kiosk, ["metering restart warm", "metering restart warm"])
   expect kiosk.kernel.life(metering) == 2
   expect kiosk.kernel.usage(metering) == Usage { data: 0, free: 8148, records: 44 }
-  expect pour(edit kiosk, 300) == "poured 300 ml, 800 ml in all; metering isn't subscribed"
+  expect play_all(edit kiosk, pour_300) == "poured 300 ml, 800 ml in all; metering isn't subscribed"
 
   _ = play(edit kiosk, "metering restart")
   expect kiosk.kernel.life(metering) == 3
   expect kiosk.kernel.usage(metering) == Usage { data: 0, free: 8180, records: 12 }
-  expect pour(edit kiosk, 300) == "poured 300 ml, 300 ml in all; metering isn't subscribed"
-}
-
-fn answer_to(edit kiosk: Kiosk, line: Str) -> Text { play(edit kiosk, line)[37..] }
-
-fn play_all(edit kiosk: Kiosk, lines: [Str]) {
-  for line in lines { _ = play(edit kiosk, line) }
+  expect play_all(edit kiosk, pour_300) == "poured 300 ml, 300 ml in all; metering isn't subscribed"
 }
 
 // Payment has 64 bytes of data, is subscribed to the reader, and has lent it the first few.
 fn kiosk_lending(size: Int) -> Kiosk {
-  var kiosk = Kiosk.new()
-  play_all(edit kiosk, ["payment resize 64", "payment subscribe reader 7"])
-  _ = play(edit kiosk, "payment lend reader 0 {size}")
-  kiosk
+  kiosk_after(["payment resize 64", "payment subscribe reader 7", "payment lend reader 0 {size}"])
 }
 
 // Has the reader charge payment, and returns the answer to `reader finish`.
