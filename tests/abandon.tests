@@ -1,8 +1,8 @@
 // The host takes a service back from a stuck driver. Each test has a kernel of the kiosk's sizes.
 
 import kernel { Callback, Usage }
-import ./kiosk { amount, bill, boot, collect_all, start_charge }
-import ./kiosk { display, metering, payment, reader, screen, valve }
+import ./helpers { amount, bill, boot, boot_with_payment_full, collect_all, completed, full }
+import ./helpers { display, metering, payment, reader, screen, start_charge, valve }
 
 const charge_abandoned = Callback { service: reader, handler: 7, ending: :abandoned }
 
@@ -32,8 +32,7 @@ test "an abandoned job's late result doesn't answer the same request made again"
 
   expect board.enter(second, (edit _, edit _) => true) == true
   expect board.complete(second, 0) == :queued
-  expect collect_all(edit board, payment)
-    == [Callback { service: reader, handler: 7, ending: :completed(0) }]
+  expect collect_all(edit board, payment) == [completed(reader, 0)]
 }
 
 test "abandoning the job of an app that has gone doesn't change that app" {
@@ -65,16 +64,11 @@ test "a service with no job has nothing to abandon" {
   expect bill(job) == (metering, 0, 250)
   expect board.complete(job, 250) == :queued
   expect board.abandon_job(valve) is none
-  expect collect_all(edit board, metering)
-    == [Callback { service: valve, handler: 7, ending: :completed(250) }]
+  expect collect_all(edit board, metering) == [completed(valve, 250)]
 }
 
 test "an app with no free space hears of its jobs in the order that they ended" {
-  var board = boot()
-  full = Usage { data: 6564, free: 0, records: 1628 }
-  for service in [valve, screen, reader] { board.subscribe(payment, service, 7) }
-  board.resize_data(payment, 6564)
-  expect board.usage(payment) == full
+  var board = boot_with_payment_full()
   for service in [valve, screen, reader] { board.request(payment, service, amount(1)) }
   pour = try board.start_job(valve)
   message = try board.start_job(screen)
@@ -87,11 +81,8 @@ test "an app with no free space hears of its jobs in the order that they ended" 
   expect board.abandon_job(reader) is none
   expect board.usage(payment) == full
 
-  expect collect_all(edit board, payment) == [
-    Callback { service: screen, handler: 7, ending: :completed(0) },
-    charge_abandoned,
-    Callback { service: valve, handler: 7, ending: :completed(4_294_967_295) },
-  ]
+  expect collect_all(edit board, payment)
+    == [completed(screen, 0), charge_abandoned, completed(valve, 4_294_967_295)]
   expect board.usage(payment) == full
 }
 
@@ -161,6 +152,5 @@ test "the host can start over without a new kernel, and no old result gets throu
   expect bill(later) == (payment, 1, 50)
   expect board.complete(earlier, 111) == :not_running
   expect board.complete(later, 222) == :queued
-  expect collect_all(edit board, payment)
-    == [Callback { service: reader, handler: 7, ending: :completed(222) }]
+  expect collect_all(edit board, payment) == [completed(reader, 222)]
 }

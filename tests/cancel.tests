@@ -1,8 +1,8 @@
 // An app calls off what it has asked for.
 
 import kernel { Callback, ServiceId, Status, Usage }
-import ./kiosk { amount, bill, boot, collect_all, start_charge }
-import ./kiosk { display, metering, payment, reader, screen, valve }
+import ./helpers { amount, bill, boot, collect_all, completed, start_charge }
+import ./helpers { display, metering, payment, reader, screen, valve }
 
 const charge_canceled = Callback { service: reader, handler: 7, ending: :canceled }
 
@@ -100,8 +100,7 @@ test "it's too late to cancel a job that has been completed, or for it to time o
   expect board.complete(try board.start_job(reader), 50) == :queued
   board.pass_ticks(10)
   expect board.cancel(payment, reader) == :no_request
-  expect collect_all(edit board, payment)
-    == [Callback { service: reader, handler: 7, ending: :completed(50) }]
+  expect collect_all(edit board, payment) == [completed(reader, 50)]
 }
 
 test "an app can't stop another app's job, and canceling carves no record" {
@@ -138,6 +137,5 @@ test "a canceled request's callback takes its place in the queue, and unsubscrib
   _ = board.complete(pour, 1)
   expect board.cancel(payment, screen) == :withdrawn
   board.subscribe(payment, screen, none)
-  expect collect_all(edit board, payment)
-    == [charge_canceled, Callback { service: valve, handler: 7, ending: :completed(1) }]
+  expect collect_all(edit board, payment) == [charge_canceled, completed(valve, 1)]
 }

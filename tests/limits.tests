@@ -1,7 +1,8 @@
 // An app gives its request a time limit.
 
-import kernel { AppId, Callback, Kernel, ServiceId, Status, Usage }
-import ./kiosk { amount, boot, collect_all, metering, payment, reader, screen, valve }
+import kernel { AppId, Callback, Kernel, ServiceId, Status }
+import ./helpers { amount, boot, boot_with_payment_full, collect_all, full }
+import ./helpers { metering, payment, reader, screen, valve }
 
 fn timed_out(service: ServiceId) -> Callback {
   Callback { service, handler: 7, ending: :timed_out }
@@ -38,11 +39,7 @@ test "a limit runs out once more than that many ticks have passed, and no sooner
 }
 
 test "an app with no free space hears of its limits in the order that they ran out" {
-  var board = boot()
-  full = Usage { data: 6564, free: 0, records: 1628 }
-  for service in [valve, screen, reader] { board.subscribe(payment, service, 7) }
-  board.resize_data(payment, 6564)
-  expect board.usage(payment) == full
+  var board = boot_with_payment_full()
   board.request(payment, reader, amount(1), limit: 9)
   board.pass_ticks(2)
   board.request(payment, screen, amount(1), limit: 3)

@@ -1,7 +1,7 @@
 // The host or a driver asks how a service's job stands.
 
 import kernel { Status }
-import ./kiosk { amount, boot, metering, payment, reader, start_charge, valve }
+import ./helpers { amount, boot, metering, payment, reader, start_charge, valve }
 
 test "a service has a status only while it has a job" {
   var board = boot()

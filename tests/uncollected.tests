@@ -1,8 +1,8 @@
 // An app's life ends, and its host learns of the completed jobs that the app never heard of.
 
 import kernel { Command, Kernel, ServiceId, Uncollected, Usage }
-import ./kiosk { Board, amount, boot, start_charge }
-import ./kiosk { metering, payment, reader, screen, valve }
+import ./helpers { Board, amount, boot, start_charge }
+import ./helpers { metering, payment, reader, screen, valve }
 
 const sale = Uncollected { service: reader, command: amount(50), value: 10 }
 

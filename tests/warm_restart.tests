@@ -1,8 +1,9 @@
 // The host restarts an app, and the app keeps its records.
 
-import kernel { AppId, Callback, Kernel, ServiceId, Status, Usage }
-import ./kiosk { Board, amount, bill, boot, collect_all, start_charge }
-import ./kiosk { display, metering, payment, reader, screen, valve }
+import kernel { AppId, Kernel, ServiceId, Status, Usage }
+import ./helpers { Board, amount, bill, boot, collect_all, completed, start_charge }
+import ./helpers { all_records, boot_with_payment_full, largest_data }
+import ./helpers { display, metering, payment, reader, screen, valve }
 
 // Has the service do one job for the app, which fills its state. It returns what was there before.
 fn swap_state(edit board: Board, app: AppId, service: ServiceId, byte: u8) -> List<u8>? {
@@ -27,7 +28,7 @@ test "each service finds its state as it left it, and each subscription stays as
   board.subscribe(payment, valve, 0)
   board.subscribe(payment, reader, 7)
   for _ in 0..each(1, 2) { board.warm_restart(payment) }
-  board.resize_data(payment, 6564)
+  board.resize_data(payment, largest_data)
   expect try swap_state(edit board, payment, valve, 0) == [1; 8]
   expect try swap_state(edit board, payment, screen, 0) == [2; 1024]
   expect try swap_state(edit board, payment, reader, 0) == [3; 512]
@@ -36,14 +37,12 @@ test "each service finds its state as it left it, and each subscription stays as
 }
 
 test "a full app can have a warm restart, and its records take the same bytes" {
-  var board = boot()
-  for service in [valve, screen, reader] { board.subscribe(payment, service, 7) }
-  board.resize_data(payment, 6564)
+  var board = boot_with_payment_full()
   board.warm_restart(payment)
   expect board.life(payment) == 1
-  expect board.usage(payment) == Usage { data: 0, free: 6564, records: 1628 }
-  expect board.resize_data(payment, 6565) fails :out_of_memory
-  board.resize_data(payment, 6564)
+  expect board.usage(payment) == Usage { data: 0, free: largest_data, records: all_records }
+  expect board.resize_data(payment, largest_data + 1) fails :out_of_memory
+  board.resize_data(payment, largest_data)
 }
 
 test "the app's data and loans go" {
@@ -124,8 +123,7 @@ test "a job that was running doesn't answer the new life's request, or reach its
   expect board.next_callback(payment) is none
   later = try board.start_job(reader)
   expect bill(later) == (payment, 1, 75) and board.complete(later, 75) == :queued
-  expect collect_all(edit board, payment)
-    == [Callback { service: reader, handler: 7, ending: :completed(75) }]
+  expect collect_all(edit board, payment) == [completed(reader, 75)]
 }
 
 test "a request that was waiting never starts, and the new life doesn't hear of it" {
