@@ -171,13 +171,18 @@ test "the kernel agrees with the model, whatever numbers the apps pass" (steps: 
 // Generated steps are mostly refused. These are mostly sensible, so that the queues fill up.
 fn likely_step<ram_size>(edit rng: random.Rng, pair: Pair<ram_size>) -> Step {
   app = u32(rng.below(3))
-  service = u32(rng.below(21) / 5)
+
+  // The kernel has services 0 to 3, and now and then an app names one that doesn't exist.
+  service = if rng.below(21) == 0 { u32(4) } else { u32(rng.below(4)) }
   number = u32(rng.below(1 << 32))
   address = u32(rng.below(pair.model.bytes(AppId(app)).size + 1))
   usage = pair.model.usage(AppId(app))
   allotment = usage.data + usage.free + usage.records
-  running = pair.jobs.reversed().find_where(((_, job)) => u32(job.service) == service) else 0
-  age = u8.of(running + rng.below(8) / 7) else 0
+
+  // A driver mostly has that service's latest job. Otherwise it has the job that started just
+  // before that one, which may be over.
+  latest = pair.jobs.reversed().find_where(((_, job)) => u32(job.service) == service) else 0
+  age = u8.of(if rng.below(8) == 0 { latest + 1 } else { latest }) else 0
   match rng.below(268) {
     0..=9 => :resize(app, u32(rng.below(allotment) >> rng.below(3)))
     10..=13 => :store(app, address, List.filled(rng.below(3), u8.wrap(number)))
@@ -187,15 +192,14 @@ fn likely_step<ram_size>(edit rng: random.Rng, pair: Pair<ram_size>) -> Step {
       limit = if rng.below(2) == 0 { none } else { u16(likely_count(edit rng, 65_535)) }
       :request(app, service, Command { operation: number, argument: ~number }, limit)
     }
-    95..=104 => :collect(app)
-    105 => :crash(app)
-    106..=108 => :restart(app)
-    109..=144 => :start(u32(rng.below(4)))
-    145..=164 => :scribble(age, u8.wrap(number))
-    165..=199 => :complete(age, number)
-    200..=209 => :abandon(u32(rng.below(4)))
-    210..=229 => :cancel(app, service)
-    230..=244 => :collect(app)  // Withdrawn requests add to the callbacks.
+    95..=119 => :collect(app)
+    120 => :crash(app)
+    121..=123 => :restart(app)
+    124..=159 => :start(u32(rng.below(4)))
+    160..=179 => :scribble(age, u8.wrap(number))
+    180..=214 => :complete(age, number)
+    215..=224 => :abandon(u32(rng.below(4)))
+    225..=244 => :cancel(app, service)
     245..=259 => :tick(u32(likely_count(edit rng, 4_294_967_295)))
     260..=262 => :warm_restart(app)
     else => :resize(app, address)  // Shrinking is what runs into a loan.
