@@ -23,6 +23,12 @@ expect first_answer("reader shut 5") fails BadLine.unknown_command
 expect first_answer("payment restart cold") fails BadLine.unknown_command
 expect first_answer("payment restart warm now") fails BadLine.unknown_command
 
+// If a line has several bad words, these are the ones that it names.
+expect first_answer("payment lend toaster x y") fails BadLine.unknown_device("toaster")
+expect first_answer("payment lend reader x y") fails BadLine.bad_number("x")
+expect first_answer("payment request reader x within y") fails BadLine.bad_number("x")
+expect first_answer("payment read x y") fails BadLine.bad_number("y")
+
 expect first_answer("valve start") == "nobody is waiting"
 expect first_answer("valve finish") == "it has no job"
 expect first_answer("valve shut 5") == "it has no job"
@@ -105,10 +111,10 @@ fn kiosk_lending(size: Int) -> Kiosk {
   kiosk_after(["payment resize 64", "payment subscribe reader 7", "payment lend reader 0 {size}"])
 }
 
-// Has the reader charge payment, and returns the answer to `reader finish`.
-fn charge(edit kiosk: Kiosk, cents: Int) -> Text {
-  expect answer_to(edit kiosk, "payment request reader {cents}") == "ok"
-  expect answer_to(edit kiosk, "reader start") == "serves payment"
+// Has the reader charge the app, and returns the answer to `reader finish`.
+fn charge(edit kiosk: Kiosk, cents: Int, app: App = :payment) -> Text {
+  expect answer_to(edit kiosk, "{app.name} request reader {cents}") == "ok"
+  expect answer_to(edit kiosk, "reader start") == "serves {app.name}"
   answer_to(edit kiosk, "reader finish")
 }
 
@@ -197,4 +203,85 @@ test "an app that doesn't lend again after a warm restart isn't charged" {
   play_all(edit kiosk, ["payment collect", "payment restart warm"])
   expect charge(edit kiosk, 75) == declined
   expect answer_to(edit kiosk, "payment restart") == "ok; UNCOLLECTED: reader, asked 75, answered 0"
+}
+
+const outside_data = "that isn't inside the app's data"
+const busy = "the app's last request to that service isn't over"
+const still_lent = "a service still has a buffer there"
+
+test "a loan outside the data is refused before a busy one, and can change once the job has ended" {
+  var kiosk = kiosk_after(["payment resize 16", "payment subscribe reader 7"])
+  _ = play(edit kiosk, "payment request reader 50")
+  expect answer_to(edit kiosk, "payment lend reader 16 1") == "REFUSED: {outside_data}"
+  expect answer_to(edit kiosk, "payment lend reader 0 16") == "REFUSED: {busy}"
+  expect answer_to(edit kiosk, "reader start") == "serves payment"
+  expect answer_to(edit kiosk, "reader finish") == declined
+  expect answer_to(edit kiosk, "payment lend reader 0 16") == "ok"
+  expect answer_to(edit kiosk, "payment request reader 50") == "REFUSED: {busy}"
+  expect answer_to(edit kiosk, "payment collect") == "handler 7 gets 0 from the reader"
+}
+
+test "a size of 0 is inside the data at its end, and not past that" {
+  var kiosk = kiosk_after(["payment resize 16"])
+  expect answer_to(edit kiosk, "payment lend reader 17 0") == "REFUSED: {outside_data}"
+  expect answer_to(edit kiosk, "payment lend reader 16 0") == "ok"
+  expect answer_to(edit kiosk, "payment read 16 0") == `""`
+  expect answer_to(edit kiosk, "payment read 17 0") == "CRASHED: {outside_data}"
+}
+
+test "two loans can overlap, and each keeps the data from shrinking past it" {
+  var kiosk = kiosk_after(["payment resize 64", "payment lend reader 0 12"])
+  _ = play(edit kiosk, "payment lend screen 3 20")
+  _ = charge(edit kiosk, 50)
+  play_all(edit kiosk, ["payment request screen 0", "screen start"])
+  expect answer_to(edit kiosk, "screen finish")
+    == `showed "paid 50............."; payment isn't subscribed`
+  expect answer_to(edit kiosk, "payment resize 22") == "REFUSED: {still_lent}"
+  expect answer_to(edit kiosk, "payment lend screen 0 0") == "ok"
+  expect answer_to(edit kiosk, "payment resize 11") == "REFUSED: {still_lent}"
+  expect answer_to(edit kiosk, "payment resize 12") == "ok"
+}
+
+test "receipts are numbered for each app, and start again after a crash" {
+  var kiosk = kiosk_after(["payment resize 10", "payment lend reader 0 10"])
+  play_all(edit kiosk, ["metering resize 10", "metering lend reader 0 10"])
+  _ = charge(edit kiosk, 50)
+  _ = charge(edit kiosk, 60)
+  _ = charge(edit kiosk, 70, app: :metering)
+  expect answer_to(edit kiosk, "payment read 0 10") == `"#2 paid 60"`
+  expect answer_to(edit kiosk, "metering read 0 10") == `"#1 paid 70"`
+  expect answer_to(edit kiosk, "payment read 10 1") == "CRASHED: {outside_data}"
+  expect answer_to(edit kiosk, "payment restart warm") == "ok"
+
+  play_all(edit kiosk, ["payment resize 10", "payment lend reader 0 10"])
+  _ = charge(edit kiosk, 80)
+  expect answer_to(edit kiosk, "payment read 0 10") == `"#1 paid 80"`
+}
+
+test "a crash reports a job on every device, and the screen shows only what it holds" {
+  var kiosk = kiosk_after(["display resize 1025", "display lend screen 0 1025"])
+  for device in Device.all { _ = play(edit kiosk, "display subscribe {device.name} 1") }
+  _ = charge(edit kiosk, 50, app: :display)
+  play_all(edit kiosk, ["display request screen 9", "screen start", "screen finish"])
+  play_all(edit kiosk, ["display request valve 400", "valve start", "valve shut 0"])
+  expect answer_to(edit kiosk, "display crash")
+    == "ok; UNCOLLECTED: valve, asked 400, answered 0"
+      + "; UNCOLLECTED: screen, asked 9, answered 1024"
+      + "; UNCOLLECTED: reader, asked 50, answered 0"
+  expect answer_to(edit kiosk, "display crash") == "ok"
+}
+
+test "a job that's asked to stop can still be finished whole" {
+  var kiosk = kiosk_after(["metering subscribe valve 1", "metering request valve 400 within 0"])
+  play_all(edit kiosk, ["valve start", "tick 1"])
+  expect answer_to(edit kiosk, "metering cancel valve") == "stopping"
+  expect answer_to(edit kiosk, "valve status") == "serving metering for 1 ticks; STOP: timed out"
+  expect answer_to(edit kiosk, "valve finish")
+    == "poured 400 ml, 400 ml in all; a callback is queued for metering"
+  expect answer_to(edit kiosk, "metering collect") == "handler 1 gets 400 from the valve"
+}
+
+test "a write puts one space between its words" {
+  var kiosk = kiosk_after(["display resize 8", "display write 0 a   b  c"])
+  expect answer_to(edit kiosk, "display read 0 8") == `"a b c..."`
 }
