@@ -3,16 +3,34 @@
 
 pub const header_size = 24
 
-// Where each part of a header is. Only a waiting request has `ticks_left`, and only a queued
-// callback has an ending, so they share their place.
+// Where each part of a header is.
 const flags_at = 0
 const progress_at = 1
-const ticks_left_at = 2
-const ending_at = 2
 const handler_at = 4
 const loan_start_at = 8
 const loan_end_at = 12
-const request_at = 16
+
+// Only a waiting request has these.
+const ticks_left_at = 2
+const operation_at = 16
+const argument_at = 20
+
+// Only a queued callback has these, so they take the same places.
+const ending_at = 2
+const value_at = 16
+const next_at = 20
+
+// What's stored at `progress_at`. Idle has to be 0, for a new record.
+const idle_code: u8 = 0
+const waiting_code: u8 = 1
+const running_code: u8 = 2
+const queued_code: u8 = 3
+
+// What's stored at `ending_at`.
+const completed_code: u8 = 0
+const abandoned_code: u8 = 1
+const canceled_code: u8 = 2
+const timed_out_code: u8 = 3
 
 // The flags. A fifth code for progress would do for a limit, but it makes every request slower.
 const is_subscribed: u8 = 1
@@ -47,75 +65,76 @@ pub type Progress = idle | waiting(Request) | running | queued(Queued)
 
 pub data Header { handler: u32? = none, loan: Loan = Loan {}, progress: Progress = :idle }
 
-pub fn Header.load(record: [u8]) -> Header {
-  require record.size >= header_size
+pub fn Header.load(bytes: [u8]) -> Header {
+  require bytes.size >= header_size
   claim every header: Header {
-    if header.is_stored_in(record[..header_size]) { result == header }
+    if header.is_stored_in(bytes[..header_size]) { result == header }
   }
 
-  first = record.load_le32(request_at)
-  second = record.load_le32(request_at + 4)
-  flags = record[flags_at]
+  flags = bytes[flags_at]
   Header {
-    handler: if (flags & is_subscribed) == 0 { none } else { record.load_le32(handler_at) },
-    loan: Loan { start: record.load_le32(loan_start_at), end: record.load_le32(loan_end_at) },
-    progress: match record[progress_at] {
-      0 => :idle
-      1 => :waiting(Request {
-        command: Command { operation: first, argument: second },
-        ticks_left: if (flags & has_limit) == 0 { none } else { record.load_le16(ticks_left_at) },
+    handler: if (flags & is_subscribed) == 0 { none } else { bytes.load_le32(handler_at) },
+    loan: Loan { start: bytes.load_le32(loan_start_at), end: bytes.load_le32(loan_end_at) },
+    progress: match bytes[progress_at] {
+      record.idle_code => :idle
+      record.waiting_code => :waiting(Request {
+        command: Command {
+          operation: bytes.load_le32(operation_at),
+          argument: bytes.load_le32(argument_at),
+        },
+        ticks_left: if (flags & has_limit) == 0 { none } else { bytes.load_le16(ticks_left_at) },
       })
-      2 => :running
-      3 => :queued(Queued {
-        ending: match record[ending_at] {
-          0 => :completed(first)
-          1 => :abandoned
-          2 => :canceled
+      record.running_code => :running
+      record.queued_code => :queued(Queued {
+        ending: match bytes[ending_at] {
+          record.completed_code => :completed(bytes.load_le32(value_at))
+          record.abandoned_code => :abandoned
+          record.canceled_code => :canceled
           else => :timed_out
         },
-        next: ServiceId(second),
+        next: ServiceId(bytes.load_le32(next_at)),
       })
       else => panic("only the kernel writes a header")
     },
   }
 }
 
-pub fn Header.store(self, edit record: [u8]) {
-  require record.size >= header_size
-  claim @is_stored_in(record[..header_size])
-  claim record[header_size..] == (old record)[header_size..]
+pub fn Header.store(self, edit bytes: [u8]) {
+  require bytes.size >= header_size
+  claim @is_stored_in(bytes[..header_size])
+  claim bytes[header_size..] == (old bytes)[header_size..]
 
-  record[flags_at] = if @handler is none { 0 } else { is_subscribed }
-  if @handler is some(handler) { record.store_le32(handler_at, handler) }
-  record.store_le32(loan_start_at, @loan.start)
-  record.store_le32(loan_end_at, @loan.end)
+  bytes[flags_at] = if @handler is none { 0 } else { is_subscribed }
+  if @handler is some(handler) { bytes.store_le32(handler_at, handler) }
+  bytes.store_le32(loan_start_at, @loan.start)
+  bytes.store_le32(loan_end_at, @loan.end)
   match @progress {
-    :idle => record[progress_at] = 0
+    :idle => bytes[progress_at] = idle_code
     :waiting(Request { command, ticks_left }) => {
-      record[progress_at] = 1
+      bytes[progress_at] = waiting_code
       if ticks_left is some(left) {
-        record[flags_at] |= has_limit
-        record.store_le16(ticks_left_at, left)
+        bytes[flags_at] |= has_limit
+        bytes.store_le16(ticks_left_at, left)
       }
 
-      record.store_le32(request_at, command.operation)
-      record.store_le32(request_at + 4, command.argument)
+      bytes.store_le32(operation_at, command.operation)
+      bytes.store_le32(argument_at, command.argument)
     }
-    :running => record[progress_at] = 2
+    :running => bytes[progress_at] = running_code
     :queued(queued) => {
-      record[progress_at] = 3
-      record[ending_at] = ending_code(queued.ending)
-      if queued.ending is :completed(value) { record.store_le32(request_at, value) }
-      record.store_le32(request_at + 4, u32(queued.next))
+      bytes[progress_at] = queued_code
+      bytes[ending_at] = ending_code(queued.ending)
+      if queued.ending is :completed(value) { bytes.store_le32(value_at, value) }
+      bytes.store_le32(next_at, u32(queued.next))
     }
   }
 }
 
 table ending_code(ending: Ending) -> u8 {
-  :completed(_) => 0
-  :abandoned    => 1
-  :canceled     => 2
-  :timed_out    => 3
+  :completed(_) => completed_code
+  :abandoned    => abandoned_code
+  :canceled     => canceled_code
+  :timed_out    => timed_out_code
 }
 
 // Whether these bytes are a header, and read back as this one.
@@ -123,24 +142,22 @@ pub spec fn Header.is_stored_in(self, bytes: [u8]) -> Bool {
   opaque
 
   if bytes.size != header_size { return false }
-  first = bytes.load_le32(request_at)
-  second = bytes.load_le32(request_at + 4)
   ((bytes[flags_at] & is_subscribed) == 0) == (@handler is none)
     and (if @handler is some(handler) { bytes.load_le32(handler_at) == handler })
     and bytes.load_le32(loan_start_at) == @loan.start
     and bytes.load_le32(loan_end_at) == @loan.end
     and match @progress {
-      :idle => bytes[progress_at] == 0
-      :waiting(Request { command, ticks_left }) => bytes[progress_at] == 1
+      :idle => bytes[progress_at] == idle_code
+      :waiting(Request { command, ticks_left }) => bytes[progress_at] == waiting_code
         and ((bytes[flags_at] & has_limit) == 0) == (ticks_left is none)
         and (if ticks_left is some(left) { bytes.load_le16(ticks_left_at) == left })
-        and first == command.operation
-        and second == command.argument
-      :running => bytes[progress_at] == 2
-      :queued(queued) => bytes[progress_at] == 3
+        and bytes.load_le32(operation_at) == command.operation
+        and bytes.load_le32(argument_at) == command.argument
+      :running => bytes[progress_at] == running_code
+      :queued(queued) => bytes[progress_at] == queued_code
         and bytes[ending_at] == ending_code(queued.ending)
-        and (if queued.ending is :completed(value) { first == value })
-        and second == u32(queued.next)
+        and (if queued.ending is :completed(value) { bytes.load_le32(value_at) == value })
+        and bytes.load_le32(next_at) == u32(queued.next)
     }
 }
 
