@@ -3,7 +3,7 @@
 
 pub module
 
-import ./layout { Extent, Layout, Service }
+import ./layout { Extent, Layout, RecordShape }
 import ./process { Notice, Process, count_up }
 import ./record { Header, Loan, Request, Stage }
 
@@ -80,7 +80,7 @@ fn Watch.pass_ticks(edit self, ticks: u32, has_app_gone: Bool) {
 }
 
 // The kernel's side of a service. The waiting requests are in their apps' records, and not here.
-data Device {
+data Service {
   state_size: u32,
   job: Job? = none,
   watch: Watch = Watch {},  // Each job starts a new one.
@@ -103,7 +103,7 @@ data Slot<service_count> {
 pub type Kernel<ram_size, app_count, service_count> {
   ram: [u8; ram_size],
   slots: [Slot<service_count>; app_count],
-  devices: [Device; service_count],
+  services: [Service; service_count],
 }
   // Each app's memory is the size of its allotment, and no two overlap.
   claim every slot in @slots {
@@ -121,15 +121,15 @@ pub type Kernel<ram_size, app_count, service_count> {
   }
   claim every slot in @slots {
     every at, extent in slot.process.layout.extents {
-      extent.size == 0 or extent.size == record_header_size + @devices[at].state_size
+      extent.size == 0 or extent.size == record_header_size + @services[at].state_size
     }
   }
 
   // A service's job is for a request that its app still has, unless that life has ended.
-  claim every at, device in @devices {
-    if device.job is some(job) {
+  claim every at, service in @services {
+    if service.job is some(job) {
       u32(job.service) == at
-        and job.number == device.jobs_over()
+        and job.number == service.jobs_over()
         and u32(job.app) < app_count
         and job.life <= @slots[u32(job.app)].process.life
         and (@is_from_an_ended_life(job) or @header(u32(job.app), at).progress is :running)
@@ -174,7 +174,7 @@ pub type Kernel<ram_size, app_count, service_count> {
   }
   claim every pub method except [subscribe] {
     every app in 0..@slots.size {
-      every service in 0..@devices.size {
+      every service in 0..@services.size {
         if @lives_on(app, old self) {
           @header(app, service).handler == (old self).header(app, service).handler
         }
@@ -190,7 +190,7 @@ pub type Kernel<ram_size, app_count, service_count> {
   }
   claim every pub method except [lend] {
     every app in 0..@slots.size {
-      every service in 0..@devices.size {
+      every service in 0..@services.size {
         if @lives_on(app, old self) {
           @header(app, service).loan == (old self).header(app, service).loan
         }
@@ -199,7 +199,7 @@ pub type Kernel<ram_size, app_count, service_count> {
   }
   claim every pub method except [enter] {
     every app in 0..@slots.size {
-      every service in 0..@devices.size {
+      every service in 0..@services.size {
         if @lives_on(app, old self) { @state(app, service) == (old self).state(app, service) }
       }
     }
@@ -214,7 +214,7 @@ pub type Kernel<ram_size, app_count, service_count> {
   // A record lasts for the app's life. These three calls say when they carve one.
   claim every pub method except [lend, subscribe, request] {
     every app in 0..@slots.size {
-      every service in 0..@devices.size {
+      every service in 0..@services.size {
         if @lives_on(app, old self) {
           @has_record(app, service) == (old self).has_record(app, service)
         }
@@ -226,7 +226,7 @@ pub type Kernel<ram_size, app_count, service_count> {
   // change.
   claim every pub method except [request, start_job, cancel, pass_ticks] {
     every app in 0..@slots.size {
-      every service in 0..@devices.size {
+      every service in 0..@services.size {
         if @lives_on(app, old self) { @waiting(app, service) == (old self).waiting(app, service) }
       }
     }
@@ -244,7 +244,7 @@ pub type Kernel<ram_size, app_count, service_count> {
     subscribe,
   ] {
     every app in 0..@slots.size {
-      every service in 0..@devices.size {
+      every service in 0..@services.size {
         if @lives_on(app, old self) { @stage(app, service) == (old self).stage(app, service) }
       }
     }
@@ -253,7 +253,7 @@ pub type Kernel<ram_size, app_count, service_count> {
   // Only starting a job sets a request running, so no app is left busy with no job to complete.
   claim every pub method except [start_job] {
     every app in 0..@slots.size {
-      every service in 0..@devices.size {
+      every service in 0..@services.size {
         if @header(app, service).progress is :running {
           (old self).header(app, service).progress is :running
         }
@@ -263,30 +263,30 @@ pub type Kernel<ram_size, app_count, service_count> {
 
   // A service keeps its job until that's completed or abandoned.
   claim every pub method except [start_job, complete, abandon_job] {
-    every at, device in @devices {
-      device == Device { ..(old @devices)[at], watch: device.watch }
+    every at, service in @services {
+      service == Service { ..(old @services)[at], watch: service.watch }
     }
   }
   claim every pub method except [start_job, cancel, pass_ticks] {
-    every at, device in @devices { device.watch == (old @devices)[at].watch }
+    every at, service in @services { service.watch == (old @services)[at].watch }
   }
 
   // The first reason to stop a job stays until the job ends.
   claim every pub method except [start_job, complete, abandon_job] {
-    every service in 0..@devices.size {
+    every service in 0..@services.size {
       if (old self).reason_to_stop(service) is some(why) { @reason_to_stop(service) == why }
     }
   }
 
   // A job that has ended is over for good, even if the same app asks for the same thing again.
   claim every pub method {
-    every at, device in @devices { device.jobs_over() >= (old @devices)[at].jobs_over() }
+    every at, service in @services { service.jobs_over() >= (old @services)[at].jobs_over() }
   }
 
   // Only starting a job moves a service's line, so an app can't get ahead by restarting.
-  claim every device in @devices { device.next_turn < max(app_count, 1) }
+  claim every service in @services { service.next_turn < max(app_count, 1) }
   claim every pub method except [start_job] {
-    every at, device in @devices { device.next_turn == (old @devices)[at].next_turn }
+    every at, service in @services { service.next_turn == (old @services)[at].next_turn }
   }
 
 // Gives each app its allotment of the RAM, and says how much state each service keeps for an app
@@ -306,7 +306,10 @@ pub fn Kernel.new(
         and result.has_nothing(at)
         and slot.uncollected == [none; service_count]
         and not slot.process.has_crashed
-    }) and every at, device in result.devices { device == Device { state_size: state_sizes[at] } }
+    })
+      and every at, service in result.services {
+        service == Service { state_size: state_sizes[at] }
+      }
   }
 
   no_memory = Layout.new(0, 0) else panic("an empty directory always fits")
@@ -338,9 +341,9 @@ pub fn Kernel.new(
     end += allotment
   }
 
-  var devices = [Device { state_size: 0 }; service_count]
-  for service, state_size in state_sizes { devices[service].state_size = state_size }
-  Kernel { ram: [0; ram_size], slots, devices }
+  var services = [Service { state_size: 0 }; service_count]
+  for at, state_size in state_sizes { services[at].state_size = state_size }
+  Kernel { ram: [0; ram_size], slots, services }
 }
 
 // Says how many bytes of the app's allotment are its data, are free, and hold the kernel's records.
@@ -484,8 +487,8 @@ pub fn Kernel.lend(edit self, app: AppId, service: ServiceId, address: u32, size
     identical(self, old self)
   }
 
-  known = @service(service)
-  @as_app(app, (edit process, edit memory) => process.lend(edit memory, known, address, size))
+  shape = @record_shape(service)
+  @as_app(app, (edit process, edit memory) => process.lend(edit memory, shape, address, size))
 }
 
 // Asks for a callback when one of the app's requests to the service ends. The handler is any number
@@ -529,8 +532,8 @@ pub fn Kernel.subscribe(edit self, app: AppId, service: ServiceId, handler: u32?
       == if handler is none { jobs.with_item_at(u32(service), none) } else { jobs }
   }
 
-  known = @service(service)
-  @as_app(app, (edit process, edit memory) => process.subscribe(edit memory, known, handler))
+  shape = @record_shape(service)
+  @as_app(app, (edit process, edit memory) => process.subscribe(edit memory, shape, handler))
   if handler is none { @slots[u32(app)].uncollected[u32(service)] = none }
 }
 
@@ -564,9 +567,9 @@ pub fn Kernel.request(
     @moved_only(u32(app), u32(service), :waiting(Request { command, ticks_left: limit }), old self)
   }
 
-  known = @service(service)
+  shape = @record_shape(service)
   request = Request { command, ticks_left: limit }
-  @as_app(app, (edit process, edit memory) => process.request(edit memory, known, request))
+  @as_app(app, (edit process, edit memory) => process.request(edit memory, shape, request))
 }
 
 // Withdraws the app's request if it's still waiting, or asks its job to stop if that's running.
@@ -592,25 +595,25 @@ pub fn Kernel.cancel(edit self, app: AppId, service: ServiceId) -> Cancellation 
       and @callbacks(me) == (old self).callbacks(me) + told
       and (before.handler is not none or @has_callback(me) == (old self).has_callback(me))
       and @usage(app) == (old self).usage(app)
-      and @devices == old @devices
+      and @services == old @services
   }
 
   claim if succeeds and result is :stopping {
-    was = (old @devices)[line].watch
+    was = (old @services)[line].watch
     @left_alone(me, old self)
-      and @devices[line].watch == Watch { ..was, stop: was.stop else :canceled }
-      and every at, device in @devices { at == line or device == (old @devices)[at] }
+      and @services[line].watch == Watch { ..was, stop: was.stop else :canceled }
+      and every at, other in @services { at == line or other == (old @services)[at] }
   }
 
-  known = @service(service)
+  shape = @record_shape(service)
   if @has_crashed(app) { fail Refusal.crashed }
-  if @in_app(app, (edit process, edit memory) => process.withdraw(edit memory, known.id)) {
+  if @in_app(app, (edit process, edit memory) => process.withdraw(edit memory, shape.service)) {
     return :withdrawn
   }
 
-  job = @device(service).job else return :no_request
+  job = @service(service).job else return :no_request
   if job.app != app or @is_stale(job) { return :no_request }
-  edit watch = @device(service).watch
+  edit watch = @service(service).watch
   watch.stop = watch.stop else :canceled
   :stopping
 }
@@ -661,7 +664,7 @@ pub fn Kernel.start_job(edit self, service: ServiceId) -> Job? {
     before = (old self).header(app, u32(service))
     before.progress is :waiting(request)
       and request.command == job.command
-      and @devices[u32(service)].watch == Watch { ticks_left: request.ticks_left }
+      and @services[u32(service)].watch == Watch { ticks_left: request.ticks_left }
       and @usage(job.app) == (old self).usage(job.app)
       and every other in 0..service_count {
         @has_record(app, other) == (old self).has_record(app, other)
@@ -678,7 +681,7 @@ pub fn Kernel.start_job(edit self, service: ServiceId) -> Job? {
   // the back.
   spec index = Int(u32(service))
   claim (result is not none)
-    == ((old @devices)[index].job is none
+    == ((old @services)[index].job is none
       and any app in 0..app_count { (old self).is_waiting(app, index) })
   claim if result is some(job) {
     (old self).is_waiting(u32(job.app), index)
@@ -693,10 +696,10 @@ pub fn Kernel.start_job(edit self, service: ServiceId) -> Job? {
     }
   }
 
-  claim every at, device in @devices { at == index or device == (old @devices)[at] }
+  claim every at, other in @services { at == index or other == (old @services)[at] }
 
-  if @device(service).job is not none { return none }
-  var turn = @device(service).next_turn
+  if @service(service).job is not none { return none }
+  var turn = @service(service).next_turn
   for passed in 0..app_count {
     invariant identical(self, old self)
     invariant passed == app_count
@@ -714,10 +717,10 @@ pub fn Kernel.start_job(edit self, service: ServiceId) -> Job? {
     prove @changed_only(app, old self)
     prove @has_same_contents(u32(app), old self)
     life = @life(app)
-    edit device = @device(service)
-    job = Job { service, app, command: request.command, life, number: device.jobs_started }
+    edit serving = @service(service)
+    job = Job { service, app, command: request.command, life, number: serving.jobs_started }
     watch = Watch { ticks_left: request.ticks_left }
-    device = Device { ..device, job, watch, jobs_started: count_up(job.number), next_turn: turn }
+    serving = Service { ..serving, job, watch, jobs_started: count_up(job.number), next_turn: turn }
     prove @changed_only(app, old self)
     prove every other in 0..app_count { @has_same_contents(other, old self) }
     return job
@@ -753,9 +756,9 @@ pub fn Kernel.enter<ram_size, app_count, service_count, R>(
   }
 
   if not @is_running(job) or @is_stale(job) { return none }
-  service = Service { id: job.service, state_size: @device(job.service).state_size }
+  shape = RecordShape { service: job.service, state_size: @service(job.service).state_size }
   some(
-    @in_app(job.app, (edit process, edit memory) => process.layout.open(edit memory, service, work))
+    @in_app(job.app, (edit process, edit memory) => process.layout.open(edit memory, shape, work))
   )
 }
 
@@ -776,8 +779,8 @@ pub fn Kernel.complete(edit self, job: Job, value: u32) -> Outcome {
 
   // The callback joins the end of the queue. The job is then over, so it can't queue another.
   claim (result is :not_running) == not (old self).is_current(job)
-  claim if result is not :not_running { @devices[u32(job.service)].job is none and @is_over(job) }
-  claim every at, device in @devices { at == u32(job.service) or device == (old @devices)[at] }
+  claim if result is not :not_running { @services[u32(job.service)].job is none and @is_over(job) }
+  claim every at, other in @services { at == u32(job.service) or other == (old @services)[at] }
   claim if result is :not_running {
     identical(self, old self)
   } else {
@@ -820,8 +823,8 @@ pub fn Kernel.complete(edit self, job: Job, value: u32) -> Outcome {
 pub fn Kernel.abandon_job(edit self, service: ServiceId) -> Job? {
   spec index = Int(u32(service))
   claim index < service_count  // With any other id, the call doesn't return.
-  claim result == (old @devices)[index].job and @devices[index].job is none
-  claim every at, device in @devices { at == index or device == (old @devices)[at] }
+  claim result == (old @services)[index].job and @services[index].job is none
+  claim every at, other in @services { at == index or other == (old @services)[at] }
   claim if result is some(job) {
     job.service == service
       and @is_over(job)
@@ -851,7 +854,7 @@ pub fn Kernel.abandon_job(edit self, service: ServiceId) -> Job? {
     @has_ended(job, :abandoned, old self)
   }
 
-  job = try @device(service).job
+  job = try @service(service).job
   _ = @end_job(job, :abandoned)
   job
 }
@@ -860,13 +863,13 @@ pub fn Kernel.abandon_job(edit self, service: ServiceId) -> Job? {
 pub fn Kernel.status(self, service: ServiceId) -> Status? {
   spec line = Int(u32(service))
   claim line < service_count  // With any other id, the call doesn't return.
-  claim result?.job == @devices[line].job
+  claim result?.job == @services[line].job
   claim if result is some(status) {
-    status.ticks == @devices[line].watch.ticks and status.stop == @reason_to_stop(line)
+    status.ticks == @services[line].watch.ticks and status.stop == @reason_to_stop(line)
   }
 
-  job = try @device(service).job
-  watch = @device(service).watch
+  job = try @service(service).job
+  watch = @service(service).watch
   stop = if watch.stop is none and @is_stale(job) { :app_gone } else { watch.stop }
   Status { job, ticks: watch.ticks, stop }
 }
@@ -875,7 +878,7 @@ pub fn Kernel.status(self, service: ServiceId) -> Status? {
 // has no clock that could overflow, so the host can go on calling this forever.
 pub fn Kernel.pass_ticks(edit self, ticks: u32) {
   claim every app in 0..app_count { @app_is_later(app, ticks, old self) }
-  claim every service in 0..service_count { @device_is_later(service, ticks, old self) }
+  claim every service in 0..service_count { @service_is_later(service, ticks, old self) }
 
   @pass_ticks_for_apps(ticks)
   @pass_ticks_for_jobs(ticks)
@@ -883,10 +886,10 @@ pub fn Kernel.pass_ticks(edit self, ticks: u32) {
 
 fn Kernel.pass_ticks_for_apps(edit self, ticks: u32) {
   claim every app in 0..app_count { @app_is_later(app, ticks, old self) }
-  claim @devices == old @devices
+  claim @services == old @services
 
   for app in 0..app_count {
-    invariant @devices == old @devices
+    invariant @services == old @services
     invariant every other in 0..app { @app_is_later(other, ticks, old self) }
     invariant every other in app..app_count { @left_alone(other, old self) }
 
@@ -896,14 +899,14 @@ fn Kernel.pass_ticks_for_apps(edit self, ticks: u32) {
 
 fn Kernel.pass_ticks_for_jobs(edit self, ticks: u32) {
   claim identical(@slots, old @slots) and @ram == old @ram
-  claim every service in 0..service_count { @device_is_later(service, ticks, old self) }
+  claim every service in 0..service_count { @service_is_later(service, ticks, old self) }
 
   for service in 0..service_count {
-    invariant every other in 0..service { @device_is_later(other, ticks, old self) }
+    invariant every other in 0..service { @service_is_later(other, ticks, old self) }
 
-    job = @devices[service].job else continue
+    job = @services[service].job else continue
     has_app_gone = @is_stale(job)
-    @devices[service].watch.pass_ticks(ticks, has_app_gone)
+    @services[service].watch.pass_ticks(ticks, has_app_gone)
   }
 }
 
@@ -911,7 +914,7 @@ fn Kernel.pass_ticks_for_jobs(edit self, ticks: u32) {
 inline fn Kernel.end_job(edit self, job: Job, ending: Ending) -> Outcome {
   proved require @is_current(job)
 
-  @device(job.service).job = none
+  @service(job.service).job = none
   if @is_stale(job) { return :stale }
   is_queued = @in_app(
     job.app,
@@ -924,18 +927,18 @@ inline fn Kernel.end_job(edit self, job: Job, ending: Ending) -> Outcome {
   if is_queued { :queued } else { :not_subscribed }
 }
 
-fn Kernel.is_running(self, job: Job) -> Bool { @device(job.service).job == job }
+fn Kernel.is_running(self, job: Job) -> Bool { @service(job.service).job == job }
 
 fn Kernel.is_stale(self, job: Job) -> Bool { job.life != @life(job.app) or @has_crashed(job.app) }
 
 // A service's id comes from the app, so it can be anything.
-fn Kernel.service(self, id: ServiceId) -> Service {
-  device = @devices.get(u32(id)) else fail Refusal.no_such_service
-  Service { id, state_size: device.state_size }
+fn Kernel.record_shape(self, id: ServiceId) -> RecordShape {
+  service = @services.get(u32(id)) else fail Refusal.no_such_service
+  RecordShape { service: id, state_size: service.state_size }
 }
 
-fn Kernel.device(self, service: ServiceId) -> edit Device {
-  @devices.get(u32(service)) else panic("the host or a driver named a service that doesn't exist")
+fn Kernel.service(self, id: ServiceId) -> edit Service {
+  @services.get(u32(id)) else panic("the host or a driver named a service that doesn't exist")
 }
 
 fn Kernel.process(self, app: AppId) -> read Process {
@@ -970,7 +973,7 @@ pub spec fn Kernel.data(self, app: Int) -> [u8] {
 
 // The state that the service keeps for the app. Before there's a record, that counts as all zeros.
 pub spec fn Kernel.state(self, app: Int, service: Int) -> [u8] {
-  if not @has_record(app, service) { return repeated_byte(0, @devices[service].state_size) }
+  if not @has_record(app, service) { return repeated_byte(0, @services[service].state_size) }
   @slots[app].process.layout.state(@memory(app), service)
 }
 
@@ -1024,7 +1027,7 @@ pub spec fn Kernel.has_nothing(self, app: Int) -> Bool {
 }
 
 pub spec fn Kernel.record_size(self, service: Int) -> Int {
-  record_header_size + @devices[service].state_size
+  record_header_size + @services[service].state_size
 }
 
 // Whether the app has no request to the service in hand, and has its record or the room for one.
@@ -1160,12 +1163,12 @@ pub spec fn Kernel.has_ended(
   @moved_only(app, service, before.header(app, service).stage_after(ending), before)
 }
 
-internal spec fn Kernel.watch(self, service: Int) -> Watch { @devices[service].watch }
+internal spec fn Kernel.watch(self, service: Int) -> Watch { @services[service].watch }
 
 // Why the service's job should be stopped, if it has a job and there's a reason.
 pub spec fn Kernel.reason_to_stop(self, service: Int) -> StopReason? {
-  job = try @devices[service].job
-  if @devices[service].watch.stop is some(why) { return why }
+  job = try @services[service].job
+  if @services[service].watch.stop is some(why) { return why }
   if @is_from_an_ended_life(job) { :app_gone } else { none }
 }
 
@@ -1190,15 +1193,15 @@ pub spec fn Kernel.app_is_later(
 
 // Likewise for a service. Its job ages, and is asked to stop if its limit runs out before any other
 // reason has arisen.
-pub spec fn Kernel.device_is_later(
+pub spec fn Kernel.service_is_later(
   self,
   service: Int,
   ticks: Int,
   before: Kernel<ram_size, app_count, service_count>,
 ) -> Bool {
-  (now, was) = (@devices[service], before.devices[service])
+  (now, was) = (@services[service], before.services[service])
   if was.job is none { return now == was }
-  now == Device { ..was, watch: now.watch }
+  now == Service { ..was, watch: now.watch }
     and now.watch.ticks == min(was.watch.ticks + ticks, 4_294_967_295)
     and if was.watch.ticks_left is some(left) {
       if ticks > left {
@@ -1215,9 +1218,19 @@ pub spec fn Kernel.device_is_later(
     }
 }
 
+// The older name of `service_is_later`, which a host's claims may use.
+pub spec fn Kernel.device_is_later(
+  self,
+  service: Int,
+  ticks: Int,
+  before: Kernel<ram_size, app_count, service_count>,
+) -> Bool {
+  @service_is_later(service, ticks, before)
+}
+
 // How many apps get their turn on the service before this one, if they're all waiting.
 pub spec fn Kernel.place_in_line(self, app: Int, service: Int) -> Int {
-  first = @devices[service].next_turn
+  first = @services[service].next_turn
   if app >= first { app - first } else { app + app_count - first }
 }
 
@@ -1226,18 +1239,20 @@ pub spec fn Kernel.has_callback(self, app: Int) -> Bool {
 }
 
 // Whether this is the job that its service has started, and that hasn't yet ended.
-pub spec fn Kernel.is_current(self, job: Job) -> Bool { @devices.get(u32(job.service))?.job == job }
+pub spec fn Kernel.is_current(self, job: Job) -> Bool {
+  @services.get(u32(job.service))?.job == job
+}
 
 // Whether the service's job is for the app's present life.
 pub spec fn Kernel.is_serving(self, app: Int, service: Int) -> Bool {
-  @devices[service].job is some(job) and u32(job.app) == app and not @is_from_an_ended_life(job)
+  @services[service].job is some(job) and u32(job.app) == app and not @is_from_an_ended_life(job)
 }
 
 pub spec fn Kernel.is_over(self, job: Job) -> Bool {
-  @devices.get(u32(job.service)) is some(device) and job.number < device.jobs_over()
+  @services.get(u32(job.service)) is some(service) and job.number < service.jobs_over()
 }
 
-spec fn Device.jobs_over(self) -> Int {
+spec fn Service.jobs_over(self) -> Int {
   if @job is none { @jobs_started } else { @jobs_started - 1 }
 }
 
@@ -1280,5 +1295,5 @@ pub spec fn Kernel.changed_only(
   before: Kernel<ram_size, app_count, service_count>,
 ) -> Bool {
   (every other in 0..app_count { other == u32(app) or @left_alone(other, before) })
-    and every at, device in @devices { device.state_size == before.devices[at].state_size }
+    and every at, service in @services { service.state_size == before.services[at].state_size }
 }

@@ -12,10 +12,10 @@ import ./record { Header, ServiceId, header_size }
 
 pub const entry_size = 4
 
-// What an app needs to know of a service, to make room for it.
-pub data Service { id: ServiceId, state_size: u32 }
+// Which service a record is for, and how much state it holds after its header.
+pub data RecordShape { service: ServiceId, state_size: u32 }
 
-pub fn Service.record_size(self) -> Int { header_size + Int(@state_size) }
+pub fn RecordShape.size(self) -> Int { header_size + Int(@state_size) }
 
 // How an app's allotment is being used, in bytes.
 pub data Usage { data: Int, free: Int, records: Int }
@@ -113,22 +113,21 @@ pub fn Layout.find(self, memory: [u8], service: ServiceId) -> Int? {
 }
 
 // Makes a new record for the service, or returns false if there isn't enough free space.
-pub fn Layout.carve(edit self, edit memory: [u8], service: Service) -> Bool {
+pub fn Layout.carve(edit self, edit memory: [u8], shape: RecordShape) -> Bool {
   proved require @describes(memory),
-    u32(service.id) < @extents.size,
-    @extents[u32(service.id)].size == 0
+    u32(shape.service) < @extents.size,
+    @extents[u32(shape.service)].size == 0
   claim @describes(memory), @keeps_contents(memory, old self, old memory)
 
-  start = @records_start - service.record_size()
+  start = @records_start - shape.size()
   if start < @data_end { return false }
 
   // These bytes may once have been app data, which mustn't pass for a record's contents.
   memory[start..@records_start].fill(0)
   depth = @directory_start - u32(start)
-  memory.store_le32(@entry_address(service.id), depth)
-  @extents = proof_only(
-    @extents.with_item_at(u32(service.id), Extent { depth, size: u32(service.record_size()) })
-  )
+  memory.store_le32(@entry_address(shape.service), depth)
+  @extents =
+    proof_only(@extents.with_item_at(u32(shape.service), Extent { depth, size: u32(shape.size()) }))
   @records_start = u32(start)
   true
 }
@@ -157,28 +156,28 @@ pub fn Layout.set_header(edit self, edit memory: [u8], service: ServiceId, heade
 pub fn Layout.open<R>(
   self,
   edit memory: [u8],
-  service: Service,
+  shape: RecordShape,
   work: fn(edit [u8], edit [u8]) -> R,
 ) -> R {
-  proved require @describes(memory), @has_record(u32(service.id))
-  proved require @extents[u32(service.id)].size == service.record_size()
-  spec lent = @headers[u32(service.id)].loan
+  proved require @describes(memory), @has_record(u32(shape.service))
+  proved require @extents[u32(shape.service)].size == shape.size()
+  spec lent = @headers[u32(shape.service)].loan
   proved require lent.start <= lent.end <= @data_end
   claim @describes(memory)
   claim every other in 0..@extents.size {
-    other == u32(service.id) or @state(memory, other) == @state(old memory, other)
+    other == u32(shape.service) or @state(memory, other) == @state(old memory, other)
   }
 
   claim every at in 0..@data_end {
     lent.start <= at < lent.end or memory[at] == (old memory)[at]
   }
 
-  address = @find(memory, service.id) else panic("a job's app has a record")
-  loan = @header(memory, service.id).loan
+  address = @find(memory, shape.service) else panic("a job's app has a record")
+  loan = @header(memory, shape.service).loan
   state_start = address + header_size - @data_end
   memory.edit_split(@data_end, (edit app_data, edit rest) => {
     work(
-      edit rest[state_start..state_start + service.state_size],
+      edit rest[state_start..state_start + shape.state_size],
       edit app_data[loan.start..loan.end],
     )
   })
@@ -221,13 +220,12 @@ pub spec fn Layout.is_divided_as(self, before: Layout) -> Bool {
 }
 
 // Whether the memory is divided as it was, except that this service's record may have been carved.
-pub spec fn Layout.carved_at_most(self, service: Service, before: Layout) -> Bool {
+pub spec fn Layout.carved_at_most(self, shape: RecordShape, before: Layout) -> Bool {
   @allotment == before.allotment
     and @data_end == before.data_end
     and @extents.size == before.extents.size
     and every at, extent in @extents {
-      extent == before.extents[at]
-        or (at == u32(service.id) and extent.size == service.record_size())
+      extent == before.extents[at] or (at == u32(shape.service) and extent.size == shape.size())
     }
 }
 

@@ -4,7 +4,7 @@ import random
 import ./model { Job, Model }
 
 type AppNumber = u32 where it < 3
-type DeviceNumber = u32 where it < 4
+type ServiceNumber = u32 where it < 4
 
 // Whatever an app supplies can be any number. `age` picks an earlier job, which may be over.
 type Step =
@@ -18,10 +18,10 @@ type Step =
   | crash(app: AppNumber)
   | restart(app: AppNumber)
   | warm_restart(app: AppNumber)
-  | start(service: DeviceNumber)
+  | start(service: ServiceNumber)
   | scribble(age: u8, byte: u8)
   | complete(age: u8, value: u32)
-  | abandon(service: DeviceNumber)
+  | abandon(service: ServiceNumber)
   | tick(u32)
 
 // A real kernel and a model that have taken the same steps, and what they've answered.
