@@ -12,6 +12,7 @@ pub type Command = record.Command
 pub type Ending = record.Ending
 pub type Refusal = process.Refusal
 pub type ServiceId = record.ServiceId
+pub type Uncollected = process.Uncollected
 pub type Usage = layout.Usage
 
 // What an app pays for each service that exists, whether or not it uses it.
@@ -53,9 +54,6 @@ pub type Outcome =
   | stale           // The app has crashed or restarted since it asked, so it isn't told.
   | not_running     // The job had already been completed or abandoned, so nothing changed.
 
-// A completed job whose callback its app hasn't collected. The value is the driver's.
-pub data Uncollected { service: ServiceId, command: Command, value: u32 }
-
 // What became of a request that its app canceled.
 pub type Cancellation =
   | withdrawn   // It was waiting, and now never starts.
@@ -89,15 +87,7 @@ data Service {
 }
 
 // An app, and the part of the RAM that's its memory.
-data Slot<service_count> {
-  start: Size,
-  end: Size,
-  process: Process,
-
-  // For each service, the completed job that neither the app nor the host has heard of. It's kept
-  // here since a header has no room for the command, and a stray load or store frees the records.
-  uncollected: [Uncollected?; service_count] = [none; service_count],
-}
+data Slot<service_count> { start: Size, end: Size, process: Process<service_count> }
 
 // All of a kernel's state is in this value, whose size is fixed when the program is built.
 pub type Kernel<ram_size, app_count, service_count> {
@@ -115,10 +105,7 @@ pub type Kernel<ram_size, app_count, service_count> {
 
   // Each app's records are where its directory says, and each is the size that its service needs.
   // Their headers are intact, and link up its queue of callbacks.
-  claim every slot in @slots {
-    slot.process.is_valid(@ram[slot.start..slot.end])
-      and slot.process.layout.extents.size == service_count
-  }
+  claim every slot in @slots { slot.process.is_valid(@ram[slot.start..slot.end]) }
   claim every slot in @slots {
     every at, extent in slot.process.layout.extents {
       extent.size == 0 or extent.size == record_header_size + @services[at].state_size
@@ -304,7 +291,7 @@ pub fn Kernel.new(
     (every at, slot in result.slots {
       slot.process.layout.allotment == allotments[at]
         and result.has_nothing(at)
-        and slot.uncollected == [none; service_count]
+        and slot.process.uncollected == [none; service_count]
         and not slot.process.has_crashed
     })
       and every at, service in result.services {
@@ -325,7 +312,7 @@ pub fn Kernel.new(
         and slot.process.newest_callback is none
         and slot.process.queue.is_empty()
         and slot.process.layout.data_end == 0
-        and slot.uncollected == [none; service_count]
+        and slot.process.uncollected == [none; service_count]
         and not slot.process.has_crashed
     }
 
@@ -376,7 +363,6 @@ pub fn Kernel.crash(edit self, app: AppId) -> ignorable [Uncollected?; service_c
   claim @has_reported(u32(app), result, old self)
 
   @in_app(app, (edit process, edit memory) => process.crash(edit memory))
-  @take_uncollected(app)
 }
 
 // Starts the app again with nothing, whether or not it had crashed. It returns what `crash` would.
@@ -388,7 +374,6 @@ pub fn Kernel.restart(edit self, app: AppId) -> ignorable [Uncollected?; service
   claim @has_reported(u32(app), result, old self)
 
   @in_app(app, (edit process, edit memory) => process.restart(edit memory))
-  @take_uncollected(app)
 }
 
 // Starts the app again with its records, so each service's state and each subscription stays. Its
@@ -410,12 +395,6 @@ pub fn Kernel.warm_restart(edit self, app: AppId) -> ignorable [Uncollected?; se
   claim @has_reported(me, result, old self)
 
   @in_app(app, (edit process, edit memory) => process.warm_restart(edit memory))
-  @take_uncollected(app)
-}
-
-// A new life only starts with a call that returns these, so its jobs can't overwrite any of them.
-inline fn Kernel.take_uncollected(edit self, app: AppId) -> [Uncollected?; service_count] {
-  replace(edit @slots[u32(app)].uncollected, [none; service_count])
 }
 
 // Sets how many bytes of data the app has, from address 0. New bytes are zero.
@@ -534,7 +513,6 @@ pub fn Kernel.subscribe(edit self, app: AppId, service: ServiceId, handler: u32?
 
   shape = @record_shape(service)
   @as_app(app, (edit process, edit memory) => process.subscribe(edit memory, shape, handler))
-  if handler is none { @slots[u32(app)].uncollected[u32(service)] = none }
 }
 
 // Joins the apps that are waiting for the service. Once more than `limit` ticks have passed, the
@@ -634,9 +612,7 @@ pub fn Kernel.next_callback(edit self, app: AppId) -> Callback? {
     identical(self, old self)
   }
 
-  callback = try @in_app(app, (edit process, edit memory) => process.next_callback(edit memory))
-  @slots[u32(app)].uncollected[u32(callback.service)] = none
-  callback
+  @in_app(app, (edit process, edit memory) => process.next_callback(edit memory))
 }
 
 // Takes up the request of the next app in turn. It returns none if nobody is waiting, or if the
@@ -808,13 +784,7 @@ pub fn Kernel.complete(edit self, job: Job, value: u32) -> Outcome {
   }
 
   if not @is_running(job) { return :not_running }
-  outcome = @end_job(job, :completed(value))
-  if outcome is :queued {
-    completed = Uncollected { service: job.service, command: job.command, value }
-    @slots[u32(job.app)].uncollected[u32(job.service)] = completed
-  }
-
-  outcome
+  @end_job(job, :completed(value))
 }
 
 // Takes the service back from its driver, and returns the job that it was running, if it had one.
@@ -918,7 +888,7 @@ inline fn Kernel.end_job(edit self, job: Job, ending: Ending) -> Outcome {
   if @is_stale(job) { return :stale }
   is_queued = @in_app(
     job.app,
-    (edit process, edit memory) => process.finish(edit memory, job.service, ending),
+    (edit process, edit memory) => process.end_job(edit memory, job.service, job.command, ending),
   )
 
   // These steps make the proof quicker.
@@ -941,14 +911,18 @@ fn Kernel.service(self, id: ServiceId) -> edit Service {
   @services.get(u32(id)) else panic("the host or a driver named a service that doesn't exist")
 }
 
-fn Kernel.process(self, app: AppId) -> read Process {
+fn Kernel.process(self, app: AppId) -> read Process<service_count> {
   (@slots.get(u32(app)) else unknown_app()).process
 }
 
 fn unknown_app() -> never { panic("the host named an app that the kernel doesn't have") }
 
 // Does something that the app asked for, unless it has crashed.
-inline fn Kernel.as_app(edit self, app: AppId, call: fn(edit Process, edit [u8]) fails Refusal) {
+inline fn Kernel.as_app(
+  edit self,
+  app: AppId,
+  call: fn(edit Process<service_count>, edit [u8]) fails Refusal,
+) {
   if @has_crashed(app) { fail Refusal.crashed }
   @in_app(app, call)
 }
@@ -957,7 +931,7 @@ inline fn Kernel.as_app(edit self, app: AppId, call: fn(edit Process, edit [u8])
 inline fn Kernel.in_app<ram_size, app_count, service_count, R, E>(
   edit self,
   app: AppId,
-  action: fn(edit Process, edit [u8]) -> R fails E,
+  action: fn(edit Process<service_count>, edit [u8]) -> R fails E,
 ) -> R fails E {
   edit slot = @slots.get(u32(app)) else unknown_app()
   action(edit slot.process, edit @ram[slot.start..slot.end])
@@ -1008,7 +982,7 @@ internal spec fn Kernel.header(self, app: Int, service: Int) -> Header {
 internal spec fn Kernel.callbacks(self, app: Int) -> [Notice] { @slots[app].process.queue }
 
 // For each service, the completed job that neither the app nor the host has heard of.
-pub spec fn Kernel.uncollected(self, app: Int) -> [Uncollected?] { @slots[app].uncollected }
+pub spec fn Kernel.uncollected(self, app: Int) -> [Uncollected?] { @slots[app].process.uncollected }
 
 // Whether these were the app's uncollected jobs, and none of them is left to be reported again.
 pub spec fn Kernel.has_reported(
