@@ -16,9 +16,9 @@ const operation_at = 16
 const argument_at = 20
 
 // Only a queued callback has these, so they take the same places.
-const ending_at = 2
-const value_at = 16
-const next_at = 20
+const ending_at = ticks_left_at
+const value_at = operation_at
+const next_at = argument_at
 
 // What's stored at `progress_at`. Idle has to be 0, for a new record.
 const idle_code: u8 = 0
@@ -71,6 +71,9 @@ pub fn Header.load(bytes: [u8]) -> Header {
     if header.is_stored_in(bytes[..header_size]) { result == header }
   }
 
+  // A request is a little quicker with these two words read here than in the arms that use them.
+  operation_or_value = bytes.load_le32(operation_at)
+  argument_or_next = bytes.load_le32(argument_at)
   flags = bytes[flags_at]
   Header {
     handler: if (flags & is_subscribed) == 0 { none } else { bytes.load_le32(handler_at) },
@@ -78,21 +81,18 @@ pub fn Header.load(bytes: [u8]) -> Header {
     progress: match bytes[progress_at] {
       record.idle_code => :idle
       record.waiting_code => :waiting(Request {
-        command: Command {
-          operation: bytes.load_le32(operation_at),
-          argument: bytes.load_le32(argument_at),
-        },
+        command: Command { operation: operation_or_value, argument: argument_or_next },
         ticks_left: if (flags & has_limit) == 0 { none } else { bytes.load_le16(ticks_left_at) },
       })
       record.running_code => :running
       record.queued_code => :queued(Queued {
         ending: match bytes[ending_at] {
-          record.completed_code => :completed(bytes.load_le32(value_at))
+          record.completed_code => :completed(operation_or_value)
           record.abandoned_code => :abandoned
           record.canceled_code => :canceled
           else => :timed_out
         },
-        next: ServiceId(bytes.load_le32(next_at)),
+        next: ServiceId(argument_or_next),
       })
       else => panic("only the kernel writes a header")
     },
