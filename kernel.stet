@@ -3,6 +3,8 @@
 
 pub module
 
+part kernel/older_terms
+
 import ./layout { Extent, Layout, RecordShape }
 import ./process { Notice, Process, count_up }
 import ./record { Header, Loan, Request, Stage }
@@ -136,7 +138,7 @@ pub type Kernel<ram_size, app_count, service_count> {
   }
   claim every pub method except [complete, abandon_job, cancel, pass_ticks] {
     every app in 0..@slots.size {
-      if @has_callback(app) { (old self).has_callback(app) }
+      if (old self).callbacks(app).is_empty() { @callbacks(app).is_empty() }
     }
   }
 
@@ -214,7 +216,8 @@ pub type Kernel<ram_size, app_count, service_count> {
   claim every pub method except [request, start_job, cancel, pass_ticks] {
     every app in 0..@slots.size {
       every service in 0..@services.size {
-        if @lives_on(app, old self) { @waiting(app, service) == (old self).waiting(app, service) }
+        (now, was) = (@stage(app, service), (old self).stage(app, service))
+        if @lives_on(app, old self) and (now is :waiting(_) or was is :waiting(_)) { now == was }
       }
     }
   }
@@ -369,8 +372,7 @@ pub fn Kernel.crash(edit self, app: AppId) -> ignorable [Uncollected?; service_c
 pub fn Kernel.restart(edit self, app: AppId) -> ignorable [Uncollected?; service_count] {
   claim @changed_only(app, old self)
   claim @life(app) == (old self).life(app) + 1 and not @has_crashed(app)
-  claim @usage(app).data == 0 and not @has_callback(u32(app))
-  claim every service in 0..service_count { not @has_record(u32(app), service) }
+  claim @has_nothing(u32(app))
   claim @has_reported(u32(app), result, old self)
 
   @in_app(app, (edit process, edit memory) => process.restart(edit memory))
@@ -380,19 +382,19 @@ pub fn Kernel.restart(edit self, app: AppId) -> ignorable [Uncollected?; service
 // data, loans, requests and callbacks go, as in `restart`. An app that has crashed has no records.
 // It returns what `crash` would.
 pub fn Kernel.warm_restart(edit self, app: AppId) -> ignorable [Uncollected?; service_count] {
-  spec me = Int(u32(app))
   claim @changed_only(app, old self)
   claim @life(app) == (old self).life(app) + 1 and not @has_crashed(app)
-  claim @usage(app).data == 0 and not @has_callback(me)
+  claim @usage(app).data == 0 and @callbacks(u32(app)).is_empty()
   claim @usage(app).records == (old self).usage(app).records
   claim every service in 0..service_count {
-    @has_record(me, service) == (old self).has_record(me, service)
-      and @state(me, service) == (old self).state(me, service)
-      and @header(me, service) == Header { handler: (old self).header(me, service).handler }
+    @has_record(u32(app), service) == (old self).has_record(u32(app), service)
+      and @state(u32(app), service) == (old self).state(u32(app), service)
+      and @header(u32(app), service)
+        == Header { handler: (old self).header(u32(app), service).handler }
   }
 
-  claim if (old self).has_crashed(app) { @has_nothing(me) }
-  claim @has_reported(me, result, old self)
+  claim if (old self).has_crashed(app) { @has_nothing(u32(app)) }
+  claim @has_reported(u32(app), result, old self)
 
   @in_app(app, (edit process, edit memory) => process.warm_restart(edit memory))
 }
@@ -525,7 +527,6 @@ pub fn Kernel.request(
   limit: u16? = none,
 ) fails Refusal {
   claim @changed_only(app, old self)
-  claim if u32(app) < app_count { succeeds == (old self).can_request(u32(app), u32(service)) }
   claim if (old self).request_refusal(u32(app), u32(service)) is some(why) {
     fails refusal and refusal == why
   } else {
@@ -533,16 +534,10 @@ pub fn Kernel.request(
   }
 
   claim if succeeds { @carved_if(true, u32(app), u32(service), old self) }
-  claim if succeeds { @is_waiting(u32(app), u32(service)) } else { identical(self, old self) }
-  claim if succeeds {
-    every at in 0..service_count {
-      @waiting(u32(app), at)
-        == if at == u32(service) { command } else { (old self).waiting(u32(app), at) }
-    }
-  }
-
   claim if succeeds {
     @moved_only(u32(app), u32(service), :waiting(Request { command, ticks_left: limit }), old self)
+  } else {
+    identical(self, old self)
   }
 
   shape = @record_shape(service)
@@ -552,35 +547,32 @@ pub fn Kernel.request(
 
 // Withdraws the app's request if it's still waiting, or asks its job to stop if that's running.
 pub fn Kernel.cancel(edit self, app: AppId, service: ServiceId) -> Cancellation fails Refusal {
-  spec me = Int(u32(app))
-  spec line = Int(u32(service))
   claim @changed_only(app, old self)
-  claim if line >= service_count {
+  claim if u32(service) >= service_count {
     fails :no_such_service
   } else if (old self).has_crashed(app) {
     fails :crashed
   } else {
     succeeds
-      and (result is :withdrawn) == (old self).is_waiting(me, line)
-      and (result is :stopping) == (old self).is_serving(me, line)
+      and (result is :withdrawn) == ((old self).stage(u32(app), u32(service)) is :waiting(_))
+      and (result is :stopping) == (old self).is_serving(u32(app), u32(service))
   }
 
   claim if fails or result is :no_request { identical(self, old self) }
   claim if succeeds and result is :withdrawn {
-    before = (old self).header(me, line)
+    before = (old self).header(u32(app), u32(service))
     told = if before.handler is none { [] } else { [Notice { service, ending: :canceled }] }
-    @moved_only(me, line, before.stage_after(:canceled), old self)
-      and @callbacks(me) == (old self).callbacks(me) + told
-      and (before.handler is not none or @has_callback(me) == (old self).has_callback(me))
+    @moved_only(u32(app), u32(service), before.stage_after(:canceled), old self)
+      and @callbacks(u32(app)) == (old self).callbacks(u32(app)) + told
       and @usage(app) == (old self).usage(app)
       and @services == old @services
   }
 
   claim if succeeds and result is :stopping {
-    was = (old @services)[line].watch
-    @left_alone(me, old self)
-      and @services[line].watch == Watch { ..was, stop: was.stop else :canceled }
-      and every at, other in @services { at == line or other == (old @services)[at] }
+    was = (old @services)[u32(service)].watch
+    @left_alone(u32(app), old self)
+      and @services[u32(service)].watch == Watch { ..was, stop: was.stop else :canceled }
+      and every at, other in @services { at == u32(service) or other == (old @services)[at] }
   }
 
   shape = @record_shape(service)
@@ -599,7 +591,6 @@ pub fn Kernel.cancel(edit self, app: AppId, service: ServiceId) -> Cancellation 
 // Removes the app's oldest callback from its queue, and returns it for the host to run.
 pub fn Kernel.next_callback(edit self, app: AppId) -> Callback? {
   claim @changed_only(app, old self)
-  claim (result is not none) == (old self).has_callback(u32(app))
   claim (result is none) == (old self).callbacks(u32(app)).is_empty()
   claim if result is some(Callback { service, handler, ending }) {
     (old self).callbacks(u32(app)) == [Notice { service, ending }] + @callbacks(u32(app))
@@ -630,7 +621,7 @@ pub fn Kernel.start_job(edit self, service: ServiceId) -> Job? {
 
   claim every app in 0..app_count {
     every other in 0..service_count {
-      if (old self).can_request(app, other) { @can_request(app, other) }
+      if (old self).request_refusal(app, other) is none { @request_refusal(app, other) is none }
     }
   }
 
@@ -655,33 +646,34 @@ pub fn Kernel.start_job(edit self, service: ServiceId) -> Job? {
 
   // A free service starts a job if anyone is waiting. It picks the first in line, who then goes to
   // the back.
-  spec index = Int(u32(service))
   claim (result is not none)
-    == ((old @services)[index].job is none
-      and any app in 0..app_count { (old self).is_waiting(app, index) })
+    == ((old @services)[u32(service)].job is none
+      and any app in 0..app_count { (old self).stage(app, u32(service)) is :waiting(_) })
   claim if result is some(job) {
-    (old self).is_waiting(u32(job.app), index)
-      and @place_in_line(u32(job.app), index) == app_count - 1
+    (old self).stage(u32(job.app), u32(service)) is :waiting(_)
+      and @place_in_line(u32(job.app), u32(service)) == app_count - 1
   }
 
   claim if result is some(job) {
     every app in 0..app_count {
-      if app != u32(job.app) and (old self).is_waiting(app, index) {
-        @place_in_line(app, index) < (old self).place_in_line(app, index)
+      if app != u32(job.app) and (old self).stage(app, u32(service)) is :waiting(_) {
+        @place_in_line(app, u32(service)) < (old self).place_in_line(app, u32(service))
       }
     }
   }
 
-  claim every at, other in @services { at == index or other == (old @services)[at] }
+  claim every at, other in @services { at == u32(service) or other == (old @services)[at] }
 
   if @service(service).job is not none { return none }
   var turn = @service(service).next_turn
   for passed in 0..app_count {
     invariant identical(self, old self)
     invariant passed == app_count
-      or (0 <= turn < app_count and @place_in_line(turn, index) == passed)
+      or (0 <= turn < app_count and @place_in_line(turn, u32(service)) == passed)
     invariant every other in 0..app_count {
-      if (old self).place_in_line(other, index) < passed { not (old self).is_waiting(other, index) }
+      if (old self).place_in_line(other, u32(service)) < passed {
+        (old self).stage(other, u32(service)) is not :waiting(_)
+      }
     }
 
     app = AppId(u32(turn))
@@ -745,13 +737,7 @@ pub fn Kernel.complete(edit self, job: Job, value: u32) -> Outcome {
     result is :stale | :not_running and @left_alone(u32(job.app), old self)
   }
 
-  claim if result is :queued {
-    @has_callback(u32(job.app))
-  } else {
-    @has_callback(u32(job.app)) == (old self).has_callback(u32(job.app))
-  }
-
-  claim if result is :not_subscribed { @can_request(u32(job.app), u32(job.service)) }
+  claim if result is :not_subscribed { @request_refusal(u32(job.app), u32(job.service)) is none }
 
   // The callback joins the end of the queue. The job is then over, so it can't queue another.
   claim (result is :not_running) == not (old self).is_current(job)
@@ -791,10 +777,9 @@ pub fn Kernel.complete(edit self, job: Job, value: u32) -> Outcome {
 // That job is over for good, and its app's callback says that it was abandoned. Stop or reset the
 // device first, or it could be given a second job while it's still at work on this one.
 pub fn Kernel.abandon_job(edit self, service: ServiceId) -> Job? {
-  spec index = Int(u32(service))
-  claim index < service_count  // With any other id, the call doesn't return.
-  claim result == (old @services)[index].job and @services[index].job is none
-  claim every at, other in @services { at == index or other == (old @services)[at] }
+  claim u32(service) < service_count  // With any other id, the call doesn't return.
+  claim result == (old @services)[u32(service)].job and @services[u32(service)].job is none
+  claim every at, other in @services { at == u32(service) or other == (old @services)[at] }
   claim if result is some(job) {
     job.service == service
       and @is_over(job)
@@ -809,14 +794,10 @@ pub fn Kernel.abandon_job(edit self, service: ServiceId) -> Job? {
     app = u32(job.app)
     if (old self).is_from_an_ended_life(job) {
       @left_alone(app, old self)
-    } else if (old self).header(app, index).handler is none {
-      @callbacks(app) == (old self).callbacks(app)
-        and @has_callback(app) == (old self).has_callback(app)
-        and @can_request(app, index)
+    } else if (old self).header(app, u32(service)).handler is none {
+      @callbacks(app) == (old self).callbacks(app) and @request_refusal(app, u32(service)) is none
     } else {
       @callbacks(app) == (old self).callbacks(app) + [Notice { service, ending: :abandoned }]
-        and @has_callback(app)
-        and @header(app, index).progress is :queued(_)
     }
   }
 
@@ -831,11 +812,11 @@ pub fn Kernel.abandon_job(edit self, service: ServiceId) -> Job? {
 
 // Reports on the service's job, if it has one.
 pub fn Kernel.status(self, service: ServiceId) -> Status? {
-  spec line = Int(u32(service))
-  claim line < service_count  // With any other id, the call doesn't return.
-  claim result?.job == @services[line].job
+  claim u32(service) < service_count  // With any other id, the call doesn't return.
+  claim result?.job == @services[u32(service)].job
   claim if result is some(status) {
-    status.ticks == @services[line].watch.ticks and status.stop == @reason_to_stop(line)
+    status.ticks == @services[u32(service)].watch.ticks
+      and status.stop == @reason_to_stop(u32(service))
   }
 
   job = try @service(service).job
@@ -1004,20 +985,8 @@ pub spec fn Kernel.record_size(self, service: Int) -> Int {
   record_header_size + @services[service].state_size
 }
 
-// Whether the app has no request to the service in hand, and has its record or the room for one.
-// This reads nothing of any other app's.
-pub spec fn Kernel.can_request(self, app: Int, service: Int) -> Bool {
-  layout = @slots[app].process.layout
-  service < service_count
-    and not @slots[app].process.has_crashed
-    and if @has_record(app, service) {
-      @header(app, service).progress is :idle
-    } else {
-      layout.usage().free >= @record_size(service)
-    }
-}
-
-// Why a call would be refused, or none if it would be accepted. Nor do these read another app.
+// Why a call would be refused, or none if it would be accepted. These read nothing of any other
+// app's.
 
 pub spec fn Kernel.resize_refusal(self, app: Int, size: Int) -> Refusal? {
   process = try @slots.get(app)?.process
@@ -1089,15 +1058,6 @@ pub spec fn Kernel.refused_access(
 // Whether the app has its record for the service, or the free space for one.
 pub spec fn Kernel.has_room(self, app: Int, service: Int) -> Bool {
   @has_record(app, service) or @slots[app].process.layout.usage().free >= @record_size(service)
-}
-
-pub spec fn Kernel.is_waiting(self, app: Int, service: Int) -> Bool {
-  @header(app, service).progress is :waiting(_)
-}
-
-// The command that the app is waiting for the service to take up.
-pub spec fn Kernel.waiting(self, app: Int, service: Int) -> Command? {
-  if @header(app, service).progress is :waiting(request) { request.command } else { none }
 }
 
 internal spec fn Kernel.stage(self, app: Int, service: Int) -> Stage {
@@ -1192,24 +1152,10 @@ pub spec fn Kernel.service_is_later(
     }
 }
 
-// The older name of `service_is_later`, which a host's claims may use.
-pub spec fn Kernel.device_is_later(
-  self,
-  service: Int,
-  ticks: Int,
-  before: Kernel<ram_size, app_count, service_count>,
-) -> Bool {
-  @service_is_later(service, ticks, before)
-}
-
 // How many apps get their turn on the service before this one, if they're all waiting.
 pub spec fn Kernel.place_in_line(self, app: Int, service: Int) -> Int {
   first = @services[service].next_turn
   if app >= first { app - first } else { app + app_count - first }
-}
-
-pub spec fn Kernel.has_callback(self, app: Int) -> Bool {
-  @slots.get(app) is some(slot) and slot.process.newest_callback is not none
 }
 
 // Whether this is the job that its service has started, and that hasn't yet ended.

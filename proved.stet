@@ -48,7 +48,9 @@ pub inline fn take_step(edit board: Board, app: AppId, step: Step) -> Job? {
           or result?.app == AppId(u32(other))
           or not outlasts(old board, other, step.ticks()))
         and every service in 0..3 {
-          if (old board).can_request(other, service) { board.can_request(other, service) }
+          if (old board).request_refusal(other, service) is none {
+            board.request_refusal(other, service) is none
+          }
         }
     }
   }
@@ -260,12 +262,12 @@ pub fn is_accepted_after_others(
   limit: u16?,
   turns: [Turn],
 ) -> Bool {
-  proved require u32(app) < 3 and board.can_request(u32(app), u32(service))
+  proved require u32(app) < 3 and board.request_refusal(u32(app), u32(service)) is none
   proved require every turn in turns { not turn.is_about(app) }
   claim result
 
   for turn in turns {
-    invariant board.can_request(u32(app), u32(service))
+    invariant board.request_refusal(u32(app), u32(service)) is none
 
     _ = take_step(edit board, turn.app, turn.step)
   }
@@ -410,18 +412,15 @@ pub fn is_completed_once(
 // Abandoning frees a service for any app that's waiting, whatever became of its driver or its app.
 pub fn serves_after_abandoning(edit board: Board, service: ServiceId) -> Bool {
   proved require u32(service) < 3
-  claim result == any app in 0..3 { (old board).is_waiting(app, u32(service)) }
+  claim result == any app in 0..3 { (old board).stage(app, u32(service)) is :waiting(_) }
 
   _ = board.abandon_job(service)
 
   // These steps make the proof quicker.
   prove every app in 0..3 { board.lives_on(app, old board) }
   prove every app in 0..3 {
-    board.waiting(app, u32(service)) == (old board).waiting(app, u32(service))
-  }
-
-  prove every app in 0..3 {
-    board.is_waiting(app, u32(service)) == (old board).is_waiting(app, u32(service))
+    (board.stage(app, u32(service)) is :waiting(_))
+      == ((old board).stage(app, u32(service)) is :waiting(_))
   }
 
   board.start_job(service) is not none
@@ -483,7 +482,7 @@ fn hears_in(edit board: Board, job: Job, turn: Turn) -> Bool {
   claim board.is_from_an_ended_life(job)
     or untold(board, job) == untold(old board, job) - if result { 1 } else { 0 }
 
-  prove board.waiting(me, line) is none
+  prove board.stage(me, line) is not :waiting(_)
   if turn.app == job.app and turn.step is :next_callback {
     return board.next_callback(job.app)?.service == job.service
   }
@@ -491,7 +490,7 @@ fn hears_in(edit board: Board, job: Job, turn: Turn) -> Bool {
   _ = take_step(edit board, turn.app, turn.step)
   prove if board.is_current(job) { (old board).is_current(job) }
   prove if board.lives_on(me, old board) { board.header(me, line).handler is not none }
-  prove if board.lives_on(me, old board) { board.waiting(me, line) is none }
+  prove if board.lives_on(me, old board) { board.stage(me, line) is not :waiting(_) }
   prove if board.lives_on(me, old board) and board.header(me, line).progress is :running {
     board.is_current(job)
   }
@@ -642,7 +641,7 @@ pub fn follow(
 ) -> Story {
   spec me = Int(u32(app))
   spec line = Int(u32(service))
-  proved require me < 3 and board.can_request(me, line)
+  proved require me < 3 and board.request_refusal(me, line) is none
   spec is_subscribed = (old board).header(me, line).handler is not none
   proved require every turn in turns { not turn.asks(app, service) }
   claim (result.app, result.service, result.limit) == (app, service, limit)
@@ -657,7 +656,7 @@ pub fn follow(
   claim if limit is some(ticks) { result.started_at <= ticks }
   claim if result.ending is some(:timed_out) { result.is_overdue() }
   claim if board.lives_on(me, old board) and result.starts == 0 and not result.has_canceled {
-    board.is_waiting(me, line) == not result.is_overdue()
+    (board.stage(me, line) is :waiting(_)) == not result.is_overdue()
   }
 
   // Its job is asked to stop exactly when it has been canceled or its limit has run out.
@@ -832,7 +831,10 @@ spec fn Story.is_watched(self, board: Board) -> Bool {
 
 // Whether the request is still waiting, unless there's a reason why not.
 spec fn Story.is_accounted_for(self, board: Board) -> Bool {
-  board.is_waiting(u32(@app), u32(@service)) or @starts == 1 or @has_canceled or @is_overdue()
+  board.stage(u32(@app), u32(@service)) is :waiting(_)
+    or @starts == 1
+    or @has_canceled
+    or @is_overdue()
 }
 
 // Whether the app is subscribed, and has had its callback unless that's still to come.
