@@ -19,19 +19,24 @@ pub fn serves_after_abandoning(edit board: Board, service: ServiceId) -> Bool {
   board.start_job(service) is not none
 }
 
-// A job can't queue a second callback. Whatever happens after it's completed, it isn't abandoned,
-// and completing it again does nothing.
-pub fn is_completed_once(
+// A job that has been completed or abandoned is over for good. Whatever happens next, it isn't
+// abandoned, and its driver can do nothing with it. So it can't queue a second callback.
+pub fn stays_over(
   edit board: Board,
   job: Job,
-  first: u32,
-  second: u32,
+  completed_with: u32?,
   turns: [Turn],
+  late_value: u32,
 ) -> Bool {
   proved require board.is_current(job)
   claim result
 
-  _ = board.complete(job, first)
+  if completed_with is some(value) {
+    _ = board.complete(job, value)
+  } else if board.abandon_job(job.service) != job {
+    return false
+  }
+
   for turn in turns {
     invariant board.is_over(job)
 
@@ -46,28 +51,7 @@ pub fn is_completed_once(
     if abandoned == job { return false }
   }
 
-  prove not board.is_current(job)  // This makes the proof quicker too.
-  board.complete(job, second) is :not_running
-}
-
-// Whatever happens after a job is abandoned, it isn't abandoned again, and its driver can do
-// nothing with it.
-pub fn is_abandoned_for_good(
-  edit board: Board,
-  service: ServiceId,
-  value: u32,
-  turns: [Turn],
-) -> Bool {
-  claim result
-
-  job = board.abandon_job(service) else return true
-  for turn in turns {
-    invariant board.is_over(job)
-
-    if take_step(edit board, turn.app, turn.step) == job { return false }
-  }
-
-  ignores_a_late_driver(edit board, job, value)
+  ignores_a_late_driver(edit board, job, late_value)
 }
 
 fn ignores_a_late_driver(edit board: Board, job: Job, value: u32) -> Bool {
