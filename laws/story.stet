@@ -2,6 +2,18 @@
 
 part of proved
 
+// A request that an app makes.
+pub data Ask { app: AppId, service: ServiceId, command: Command, limit: u16? }
+
+spec fn Ask.is_accepted_by(self, board: Board) -> Bool {
+  u32(@app) < 3 and board.request_refusal(u32(@app), u32(@service)) is none
+}
+
+// Whether the app asks that service for nothing more in these turns.
+spec fn Ask.is_last_in(self, turns: [Turn]) -> Bool {
+  every turn in turns { not turn.asks(@app, @service) }
+}
+
 // One request, and what its app and the drivers have seen of it so far.
 pub data Story {
   app: AppId,
@@ -16,10 +28,34 @@ pub data Story {
   ending: Ending? = none,       // What the last of those said.
 }
 
+// Makes the request, and then takes the turns.
+fn Story.of(edit board: Board, ask: Ask, turns: [Turn]) -> Story {
+  proved require ask.is_accepted_by(board) and ask.is_last_in(turns)
+  claim result.is_of(ask) and result.agrees_with(board)
+  claim if board.lives_on(u32(ask.app), old board) { result.is_not_dropped(board) }
+
+  Ask { app, service, command, limit } = ask
+  board.request(app, service, command, limit) catch _ { panic("the app can make this request") }
+  var story = Story { app, service, limit }
+  story.take_turns(edit board, turns)
+  story
+}
+
+fn Story.take_turns(edit self, edit board: Board, turns: [Turn]) {
+  proved require @agrees_with(board) and every turn in turns { not turn.asks(@app, @service) }
+  claim @keeps_what_was_true(old self, turns, board, old board)
+
+  for at, turn in turns {
+    invariant @keeps_what_was_true(old self, turns[..at], board, old board)
+
+    @take_turn(edit board, turn)
+  }
+}
+
 // Takes a turn, and notes what the app or a driver sees of the request in it.
 fn Story.take_turn(edit self, edit board: Board, turn: Turn) {
-  proved require @fits(board) and not turn.asks(@app, @service)
-  claim @follows(old self, turn, board, old board)
+  proved require @agrees_with(board) and not turn.asks(@app, @service)
+  claim @keeps_what_was_true(old self, [turn], board, old board)
 
   match turn.step {
     :start_job(service) if service == @service => if board.start_job(service)?.app == @app {
@@ -47,11 +83,11 @@ fn Story.take_turn(edit self, edit board: Board, turn: Turn) {
 
 // Takes any other turn, in which there's nothing to note.
 fn Story.take_unseen_turn(self, edit board: Board, turn: Turn) {
-  proved require @fits(board) and not turn.asks(@app, @service)
+  proved require @agrees_with(board) and not turn.asks(@app, @service)
   proved require turn.step is not :pass_ticks(_) and turn.step != :start_job(@service)
   proved require turn.app != @app
     or (turn.step is not :next_callback and turn.step != :cancel(@service))
-  claim @follows(self, turn, board, old board)
+  claim @keeps_what_was_true(self, [turn], board, old board)
 
   _ = take_step(edit board, turn.app, turn.step)
   prove turn.explains(u32(@app), u32(@service), board, old board)
@@ -86,17 +122,26 @@ fn Story.take_unseen_turn(self, edit board: Board, turn: Turn) {
     cases turn.step
   }
 
-  prove @fits(board)
+  prove @agrees_with(board)
 }
 
-spec fn Story.follows(self, earlier: Story, turn: Turn, board: Board, before: Board) -> Bool {
+// Whether the story still agrees with the kernel after these turns. Unless the app's life has
+// ended, its request still isn't dropped, and it's as sure to be told if it hasn't unsubscribed.
+spec fn Story.keeps_what_was_true(
+  self,
+  earlier: Story,
+  turns: [Turn],
+  board: Board,
+  before: Board,
+) -> Bool {
   (@app, @service, @limit) == (earlier.app, earlier.service, earlier.limit)
-    and @fits(board)
+    and @agrees_with(board)
     and if board.lives_on(u32(@app), before) {
-      (if earlier.is_accounted_for(before) { @is_accounted_for(board) })
-        and if earlier.is_sure_to_be_told(before) and not turn.unsubscribes(@app, @service) {
-          @is_sure_to_be_told(board)
-        }
+      (if earlier.is_not_dropped(before) { @is_not_dropped(board) })
+        and if earlier.is_sure_to_be_told(before)
+            and turns.all(turn => not turn.unsubscribes(@app, @service)) {
+              @is_sure_to_be_told(board)
+            }
     } else {
       board.life(@app) > before.life(@app)
         or (board.life(@app) == before.life(@app) and board.has_crashed(@app))
@@ -104,7 +149,7 @@ spec fn Story.follows(self, earlier: Story, turn: Turn, board: Board, before: Bo
 }
 
 // Whether what has been seen of the request agrees with the stage that the kernel has it at.
-spec fn Story.fits(self, board: Board) -> Bool {
+spec fn Story.agrees_with(self, board: Board) -> Bool {
   (app, service) = (u32(@app), u32(@service))
   app < 3
     and service < 3
@@ -122,11 +167,20 @@ spec fn Story.fits(self, board: Board) -> Bool {
         and @has_left(request.ticks_left)
       :running => @starts == 1
         and @callbacks == 0
-        and @is_watched(board)
+        and @has_true_status(board)
         and (@is_overdue() or @has_left(board.watch(service).ticks_left))
       :ended(ending) => @callbacks == 0 and @can_end_as(ending)
       :idle => true
     }
+}
+
+spec fn Story.is_of(self, ask: Ask) -> Bool {
+  (@app, @service, @limit) == (ask.app, ask.service, ask.limit)
+}
+
+// How many callbacks from the service the app has collected, or has in its queue.
+spec fn Story.callbacks_so_far(self, board: Board) -> Int {
+  @callbacks + board.callbacks(u32(@app)).count(it => it.service == @service)
 }
 
 spec fn Story.is_overdue(self) -> Bool { @limit is some(limit) and @ticks > limit }
@@ -148,7 +202,7 @@ spec fn Story.can_end_as(self, ending: Ending) -> Bool {
 }
 
 // Whether the service's job is this request's, with the right age and a true reason to stop.
-spec fn Story.is_watched(self, board: Board) -> Bool {
+spec fn Story.has_true_status(self, board: Board) -> Bool {
   service = u32(@service)
   board.is_serving(u32(@app), service)
     and board.watch(service).ticks == min(@ticks - @started_at, 4_294_967_295)
@@ -161,7 +215,7 @@ spec fn Story.is_watched(self, board: Board) -> Bool {
 }
 
 // Whether the request is still waiting, unless there's a reason why not.
-spec fn Story.is_accounted_for(self, board: Board) -> Bool {
+spec fn Story.is_not_dropped(self, board: Board) -> Bool {
   board.stage(u32(@app), u32(@service)) is :waiting(_)
     or @starts == 1
     or @has_canceled
