@@ -1,6 +1,6 @@
 // Plays the lines of a script on a kiosk. README.md lists the commands.
 
-import kernel { Command, Refusal, StopReason, Uncollected }
+import kernel { Callback, Cancellation, Command, Refusal, ServiceId, StopReason, Uncollected }
 import ./kiosk { App, Device, Finished, Kiosk, quoted }
 
 pub type BadLine = unknown_command | unknown_device(Text) | bad_number(Text)
@@ -15,6 +15,9 @@ BadLine is Shown {
   }
 }
 
+// Each line is printed padded to this width, and then its answer.
+const line_width = 36
+
 // Returns what to print for a line. A refusal is part of the story, so only a bad line fails.
 pub fn play(edit kiosk: Kiosk, line: Str) -> Text {
   if line.is_blank() or line.starts_with("#") { return line }
@@ -24,65 +27,142 @@ pub fn play(edit kiosk: Kiosk, line: Str) -> Text {
     kiosk.kernel.pass_ticks(number(ticks))
     "ok"
   } else if App.from_name(words[0]) is some(app) {
-    play_app(edit kiosk, app, words[1..]) catch Refusal(refusal) {
-      if refusal is :outside_data and kiosk.kernel.has_crashed(app.id()) {
-        "CRASHED: {refusal}{list_uncollected(kiosk.kernel.crash(app.id()))}"
-      } else {
-        "REFUSED: {refusal}"
-      }
-    }
+    play_app(edit kiosk, app, Action.parse(words[1..]))
   } else {
     device = Device.from_name(words[0]) else fail BadLine.unknown_command
     play_device(edit kiosk, device, words[1..])
   }
 
-  "{line.pad_end(36)} {answer}"
+  padding = " ".repeat(max(line_width - line.char_count(), 0))  // This is quicker than `pad_end`.
+  "{line}{padding} {answer}"
 }
 
-fn play_app(edit kiosk: Kiosk, app: App, words: [Str]) -> Text {
-  edit kernel = kiosk.kernel
-  id = app.id()
-  records_before = kernel.usage(id).records
-  match words {
-    ["resize", size] => kernel.resize_data(id, number(size))
-    ["write", address, ..] => kernel.store(id, number(address), words[2..].join(" "))
-    ["read", address, size] => {
-      var bytes = List.filled(short_number(size), u8(0))
-      kernel.load(id, number(address), edit bytes)
-      return quoted(bytes)
-    }
-    ["lend", name, address, size] => kernel.lend(id, service(name), number(address), number(size))
-    ["subscribe", name, handler] => kernel.subscribe(id, service(name), number(handler))
-    ["unsubscribe", name] => kernel.subscribe(id, service(name), none)
-    ["request", name, argument] => kernel.request(id, service(name), command(argument))
-    ["request", name, argument, "within", limit] => {
-      kernel.request(id, service(name), command(argument), short_number(limit))
-    }
-    ["cancel", name] => return match kernel.cancel(id, service(name)) {
-      :withdrawn => "withdrawn"
-      :stopping => "stopping"
-      :no_request => "it has no request"
-    }
-    ["collect"] => {
-      callback = kernel.next_callback(id) else return "no callback"
-      device = Device.all[u32(callback.service)]
-      news = match callback.ending {
-        :completed(value) => "gets {value} from the {device.name}"
-        :abandoned => "is told that the {device.name}'s job was abandoned"
-        :canceled => "is told that its request to the {device.name} was canceled"
-        :timed_out => "is told that its request to the {device.name} timed out"
-      }
+// What a line that begins with an app's name asks for.
+type Action =
+  | resize(u32)
+  | write(address: u32, text: Text)
+  | read(size: u16, address: u32)
+  | lend(service: ServiceId, address: u32, size: u32)
+  | subscribe(service: ServiceId, handler: u32?)
+  | request(service: ServiceId, command: Command, limit: u16?)
+  | cancel(ServiceId)
+  | collect
+  | crash
+  | restart
+  | warm_restart
 
-      return "handler {callback.handler} {news}"
-    }
-    ["crash"] => return "ok{list_uncollected(kernel.crash(id))}"
-    ["restart"] => return "ok{list_uncollected(kernel.restart(id))}"
-    ["restart", "warm"] => return "ok{list_uncollected(kernel.warm_restart(id))}"
+// If several words are bad, this fails with the first that it reads.
+fn Action.parse(words: [Str]) -> Action {
+  match words {
+    ["resize", size] => :resize(number(size))
+    ["write", address, ..] => :write(number(address), words[2..].join(" "))
+    ["read", address, size] => :read(short_number(size), number(address))
+    ["lend", name, address, size] => :lend(service(name), number(address), number(size))
+    ["subscribe", name, handler] => :subscribe(service(name), number(handler))
+    ["unsubscribe", name] => :subscribe(service(name), none)
+    ["request", name, argument] => :request(service(name), command(argument), none)
+    ["request", name, argument, "within", limit] =>
+      :request(service(name), command(argument), short_number(limit))
+    ["cancel", name] => :cancel(service(name))
+    ["collect"] => :collect
+    ["crash"] => :crash
+    ["restart"] => :restart
+    ["restart", "warm"] => :warm_restart
     else => fail BadLine.unknown_command
   }
+}
 
-  carved = kernel.usage(id).records - records_before
-  if carved > 0 { "ok, and a record of {carved} bytes is carved" } else { "ok" }
+fn play_app(edit kiosk: Kiosk, app: App, action: Action) -> Text {
+  records_before = kiosk.kernel.usage(app.id()).records
+  reply = perform(edit kiosk, app, action) catch refusal {
+    settle_refusal(edit kiosk, app, refusal)
+  }
+
+  carved = kiosk.kernel.usage(app.id()).records - records_before
+  answer = describe_reply(reply)
+  if carved > 0 { "{answer}, and a record of {carved} bytes is carved" } else { answer }
+}
+
+// What the kernel made of an action.
+type Reply =
+  | done
+  | read(List<u8>)
+  | canceled(Cancellation)
+  | collected(Callback?)
+  | life_ended([Uncollected?; 3])
+  | refused(Refusal)
+  | crashed(refusal: Refusal, jobs: [Uncollected?; 3])
+
+fn perform(edit kiosk: Kiosk, app: App, action: Action) -> Reply {
+  edit kernel = kiosk.kernel
+  id = app.id()
+  match action {
+    :resize(size) => {
+      kernel.resize_data(id, size)
+      :done
+    }
+    :write(address, text) => {
+      kernel.store(id, address, text)
+      :done
+    }
+    :read(size, address) => {
+      var bytes = List.filled(size, u8(0))
+      kernel.load(id, address, edit bytes)
+      :read(bytes)
+    }
+    :lend(service, address, size) => {
+      kernel.lend(id, service, address, size)
+      :done
+    }
+    :subscribe(service, handler) => {
+      kernel.subscribe(id, service, handler)
+      :done
+    }
+    :request(service, command, limit) => {
+      kernel.request(id, service, command, limit)
+      :done
+    }
+    :cancel(service) => :canceled(kernel.cancel(id, service))
+    :collect => :collected(kernel.next_callback(id))
+    :crash => :life_ended(kernel.crash(id))
+    :restart => :life_ended(kernel.restart(id))
+    :warm_restart => :life_ended(kernel.warm_restart(id))
+  }
+}
+
+// A stray read or write has crashed the app, so calling `crash` only fetches its uncollected jobs.
+fn settle_refusal(edit kiosk: Kiosk, app: App, refusal: Refusal) -> Reply {
+  was_stray = refusal is :outside_data and kiosk.kernel.has_crashed(app.id())
+  if not was_stray { return :refused(refusal) }
+  jobs = kiosk.kernel.crash(app.id())
+  :crashed(refusal, jobs)
+}
+
+fn describe_reply(reply: Reply) -> Text {
+  match reply {
+    :done => "ok"
+    :read(bytes) => quoted(bytes)
+    :canceled(:withdrawn) => "withdrawn"
+    :canceled(:stopping) => "stopping"
+    :canceled(:no_request) => "it has no request"
+    :collected(none) => "no callback"
+    :collected(some(callback)) => describe_callback(callback)
+    :life_ended(jobs) => "ok{list_uncollected(jobs)}"
+    :refused(refusal) => "REFUSED: {refusal}"
+    :crashed(refusal, jobs) => "CRASHED: {refusal}{list_uncollected(jobs)}"
+  }
+}
+
+fn describe_callback(callback: Callback) -> Text {
+  device = Device.all[u32(callback.service)]
+  news = match callback.ending {
+    :completed(value) => "gets {value} from the {device.name}"
+    :abandoned => "is told that the {device.name}'s job was abandoned"
+    :canceled => "is told that its request to the {device.name} was canceled"
+    :timed_out => "is told that its request to the {device.name} timed out"
+  }
+
+  "handler {callback.handler} {news}"
 }
 
 fn play_device(edit kiosk: Kiosk, device: Device, words: [Str]) -> Text {
@@ -92,9 +172,9 @@ fn play_device(edit kiosk: Kiosk, device: Device, words: [Str]) -> Text {
       app = kiosk.start(device) else return "nobody is waiting"
       "serves {app.name}"
     }
-    ["finish"] => describe(kiosk.finish(device) else return "it has no job")
+    ["finish"] => describe_finished(kiosk.finish(device) else return "it has no job")
     ["shut", milliliters] if device is :valve => {
-      describe(kiosk.shut_valve(number(milliliters)) else return "it has no job")
+      describe_finished(kiosk.shut_valve(number(milliliters)) else return "it has no job")
     }
     ["status"] => {
       status = kiosk.kernel.status(device.id()) else return "it has no job"
@@ -109,7 +189,7 @@ fn play_device(edit kiosk: Kiosk, device: Device, words: [Str]) -> Text {
   }
 }
 
-fn describe(finished: Finished) -> Text {
+fn describe_finished(finished: Finished) -> Text {
   name = finished.app.name
   fate = match finished.outcome {
     :queued => "a callback is queued for {name}"
@@ -147,7 +227,7 @@ fn number(word: Str) -> u32 {
   u32.of(wide) else fail BadLine.bad_number(word)
 }
 
-fn service(name: Str) -> kernel.ServiceId {
+fn service(name: Str) -> ServiceId {
   device = Device.from_name(name) else fail BadLine.unknown_device(name)
   device.id()
 }
