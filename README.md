@@ -1,23 +1,44 @@
 # kernel
 
-A small kernel without a heap. It keeps each app's service state inside that app's own memory, so a
-greedy or crashed app can exhaust only itself.
+This package lets several apps share the devices and the memory of a small controller, such as a
+water kiosk's. It has no heap. Whatever a service needs to remember about an app is kept inside that
+app's own memory, so a greedy or crashed app can exhaust only itself.
+
+## The words that it uses
+
+- The **host** is your program. It holds the kernel, which is one value of a fixed size. It runs the
+  apps and passes on their calls, and tells the kernel of time in **ticks** of any length it likes.
+- An **app** is a task that the host runs, such as taking payments. Its fixed share of the RAM is
+  its **allotment**.
+- A **service** is something that the apps take turns to use, such as a card reader. An app sends it
+  a **request**, and can lend it a buffer.
+- A **driver** is the host's code that does a service's work. It runs the **device**, which is the
+  hardware.
+- A **job** is a request that a driver has taken up. A service runs one job at a time.
+- A **callback** tells an app how its request ended. An app **subscribes** to a service to get them,
+  and gives a **handler**, which is any number that tells it what to run.
+- A **life** is one run of an app, which a crash or a restart ends. An app starts each life with no
+  data, and never hears of an earlier life's requests.
+
+Each allotment is divided like this:
 
     0                                                     allotment
     | app data →      free space      ← records | directory |
 
-An app's data grows from one end of its allotment. The first time that it uses a service, the
-service's record is carved from the other end, which the app can't touch. Its loan, subscription,
-request and queued callback all live in that record. A record costs 24 bytes plus the service's
-state, and the directory costs 4 bytes for each service.
+An app's data grows from one end. The first time that it uses a service, a **record** for that
+service is carved from the other end, which the app can't touch. The record holds the app's loan,
+subscription, request and queued callback, and the **state** that the service keeps for the app. A
+record costs 24 bytes plus that state, and the directory, which says where the records are, costs 4
+bytes for each service.
 
-The kernel is one value of a fixed size. Your program runs the apps, passes on their calls, and has
-the drivers. Outside the allotments, it has about 20 bytes for each pair of an app and a service, to
-tell the host of a job that the app didn't collect.
+Outside the allotments, the kernel has about 20 bytes for each pair of an app and a service, to tell
+the host of a job whose callback the app didn't collect.
 
 ## Using it
 
-Add it with `stet add PATH_TO_THIS_FOLDER kiosk/kernel`.
+Add the package with `stet add PATH_TO_THIS_FOLDER kiosk/kernel`. The apps, their allotments and the
+services are fixed when you make the kernel. This program then takes one request from the app to the
+driver and back, and prints `handler 7 gets 50`.
 
 ```stet
 import kiosk/kernel { AppId, Command, Kernel, ServiceId }
@@ -47,7 +68,7 @@ fn main() {
 
   if board.next_callback(payment) is some(callback) {
     match callback.ending {
-      :completed(value) => Console.print("handler {callback.handler} gets {value}")  // 7 gets 50
+      :completed(value) => Console.print("handler {callback.handler} gets {value}")
       :abandoned => Console.print("handler {callback.handler} gets no result")
       :canceled | :timed_out => Console.print("the card was never charged")
     }
@@ -55,11 +76,13 @@ fn main() {
 }
 ```
 
+These are all of the calls, by who makes them.
+
 | For | Call | What it does |
 |-|-|-|
 | An app | `resize_data` | Grows or shrinks its data. |
 | | `load`, `store` | Read and write its data. Reaching outside it crashes the app. |
-| | `lend` | Lends a service part of its data. A size of 0 takes it back. |
+| | `lend` | Lends a service part of its data, in place of any earlier loan. A size of 0 takes it back. |
 | | `subscribe` | Asks for a service's callbacks. `none` unsubscribes. |
 | | `request` | Joins the apps that are waiting for a service, with a `limit` in ticks if it wants one. |
 | | `cancel` | Calls its request off. The answer is `withdrawn`, `stopping` or `no_request`. |
@@ -74,8 +97,26 @@ fn main() {
 | | `abandon_job` | Takes a service back from its driver, and returns the job that it was running. |
 | | `usage`, `life`, `has_crashed` | Report on an app. |
 
-An app's call that's refused fails with a `Refusal`: `out_of_memory`, `outside_data`,
-`no_such_service`, `still_lent`, `busy` or `crashed`. Catch it, and pass it back to that app.
+A request gets a callback only if its app is subscribed when it ends. **An app that isn't subscribed
+isn't told how its request ended,** so it can't tell a charge that was made from one that timed out.
+Nor is the host told of that job at a restart. If the answer matters, subscribe before you ask.
+
+### Refusals
+
+An app's call that's refused fails with a `Refusal`. Catch it, and pass it back to that app. If
+there are several reasons to refuse a call, it gets the first in this order.
+
+| Refusal | From | Why |
+|-|-|-|
+| 1. `no_such_service` | `lend`, `subscribe`, `request`, `cancel` | The kernel has no service with that id. |
+| 2. `crashed` | Each of an app's calls but `next_callback` | The app has crashed, and the host hasn't yet restarted it. |
+| 3. `outside_data` | `load`, `store`, `lend` | The addresses aren't all inside the app's data. |
+| 4. `busy` | `request`, `lend` | The app's last request to that service is waiting or running. A `request` is also refused until that one's callback has been collected. |
+| 5. `still_lent` | `resize_data` | The data would shrink past a buffer that's lent. |
+| 6. `out_of_memory` | `resize_data`, `lend`, `subscribe`, `request` | The app's own free space is too small for the data, or for a new record. |
+
+A refused call changes nothing, except that a `load` or `store` outside the app's data crashes the
+app. This page calls that a stray load or store.
 
 ### Two kinds of restart
 
@@ -194,8 +235,9 @@ fn on_timer(edit board: Kernel<16384, 2, 1>, ticks: u32) {
 }
 ```
 
-A call of `pass_ticks` takes no longer for more ticks. It looks at each app's record for each
-service twice, and at an app's once more for each of its requests that times out.
+Passing many ticks at once does the same as passing them singly, and the call takes no longer for
+more ticks. It looks at each app's record for each service twice, and at an app's once more for each
+of its requests that times out.
 
 ### When a driver is stuck
 
@@ -223,7 +265,36 @@ over without a new kernel, `restart` each app, reset each device and abandon its
 The demo is a water kiosk with 32 KB, whose `metering`, `display` and `payment` apps share a
 `valve`, a `screen` and a card `reader`. It plays a script, and prints each answer.
 
-    stet build demo/main.stet -o tmp/kiosk
+Save this script as first.txt:
+
+```text
+# Payment is charged 50 cents, and reads its receipt.
+payment resize 64
+payment lend reader 0 16
+payment subscribe reader 7
+payment request reader 50
+reader start
+reader finish
+payment collect
+payment read 0 10
+```
+
+Build the demo with `stet build demo/main.stet -o tmp/kiosk`. Then `tmp/kiosk first.txt` prints:
+
+```text
+# Payment is charged 50 cents, and reads its receipt.
+payment resize 64                    ok
+payment lend reader 0 16             ok, and a record of 536 bytes is carved
+payment subscribe reader 7           ok
+payment request reader 50            ok
+reader start                         serves payment
+reader finish                        charged 50 cents; a callback is queued for payment
+payment collect                      handler 7 gets 10 from the reader
+payment read 0 10                    "#1 paid 50"
+```
+
+These longer scripts come with it:
+
     tmp/kiosk demo/scripts/sale.txt      # memory use, and taking turns
     tmp/kiosk demo/scripts/greedy.txt    # refusals, and a crash
     tmp/kiosk demo/scripts/restart.txt   # a restart in the middle of a request
@@ -232,7 +303,8 @@ The demo is a water kiosk with 32 KB, whose `metering`, `display` and `payment` 
     tmp/kiosk demo/scripts/hung.txt      # taking the reader back when it hangs
     tmp/kiosk demo/scripts/cancel.txt    # canceling, a time limit, and stopping a pour
 
-A script has one command on each line, and `#` begins a line of comment.
+A script has one command on each line, and `#` begins a line of comment. At a line that it can't
+read, the demo says why on standard error, and exits with 1. These are the commands:
 
     APP resize SIZE                 APP subscribe DEVICE HANDLER    APP crash
     APP write ADDRESS TEXT          APP unsubscribe DEVICE          APP restart
@@ -242,12 +314,21 @@ A script has one command on each line, and `#` begins a line of comment.
     APP request DEVICE NUMBER within TICKS                          DEVICE reset
     tick TICKS                      valve shut MILLILITERS          DEVICE status
 
+`DEVICE start` takes up the next job, `DEVICE finish` completes it, and `DEVICE reset` abandons it.
+`memory` shows how each app's allotment is divided.
+
 The reader writes a receipt such as `#1 paid 50` in the lent buffer, and then zeros to the buffer's
 end. Its callback's value is the receipt's size. If the whole receipt doesn't fit, or nothing is
 lent, it charges nothing, uses no receipt number, fills the buffer with zeros and answers 0.
 
+**Receipts are numbered for each app, and start again after a crash or an ordinary restart,** since
+the count is in the reader's state for that app. So two sales can have the same number. A warm
+restart keeps the count, unless the app had crashed.
+
 A line that ends an app's life adds a report to its answer for each job that the app hadn't
 collected, as in `ok; UNCOLLECTED: reader, asked 50, answered 10`.
+
+## How fast it is
 
 bench/main.stet times the kernel. On a 64-bit server, a request takes about 60 ns from the call to
 its callback, and restarting one of the kiosk's apps and filling its memory takes about 200 ns. A
@@ -259,11 +340,11 @@ A proof is for one size of kernel. These are for the kiosk's 32 KB, three apps a
 with any allotments and state sizes, so they don't cover the smaller kernel under "Using it". The
 claims are in kernel.stet, and those about whole runs are in proved.stet.
 
-- **One app running out of memory never makes another's request fail.** A request is accepted exactly
-  when the app hasn't crashed, isn't already busy with that service, and has its record or the room
-  for one. Nothing that's done by or for another app can turn that into a refusal, or change the
-  answer to `lend`, `subscribe` or `resize_data`. Nor can ticks get a request refused. A call for
-  one app changes no byte of another's memory.
+- **One app running out of memory never makes another's request fail.** A request is accepted
+  exactly when the app hasn't crashed, isn't already busy with that service, and has its record or
+  the room for one. Nothing that's done by or for another app can turn that into a refusal, or
+  change the answer to `lend`, `subscribe` or `resize_data`. Nor can ticks get a request refused. A
+  call for one app changes no byte of another's memory.
 - **A completion meant for an earlier life is never delivered.** Such a job can't be entered, and
   completing or abandoning it changes no app. After either kind of restart, an app only hears of
   requests that it has made since.

@@ -1,19 +1,20 @@
 #!/bin/sh
 # Builds README.md's examples as they're shown, in a host that has added this package, and checks
-# what they print.
+# what they print. It plays README.md's script on the demo too.
 set -e
 package=$PWD
 work=$(mktemp -d)
 trap 'rm -r "$work"' EXIT
+stet build --dev demo/main.stet -o "$work/kiosk"
 stet new "$work/host" tool empty
 cd "$work/host"
 stet add "$package" kiosk/kernel
 
-# Prints the example that has this text.
+# Prints the first example that has this text.
 example() {
   awk -v text="$1" '
-    /^```stet/ { block = ""; next }
-    /^```/ { if (index(block, text)) printf "%s", block; next }
+    /^```[a-z]/ { block = ""; next }
+    /^```/ { if (index(block, text)) { printf "%s", block; exit }; next }
     { block = block $0 "\n" }
   ' "$package/README.md"
 }
@@ -24,6 +25,10 @@ expect_output() {
   "$work/program" < /dev/null > "$work/printed"
   diff - "$work/printed"
 }
+
+example '# Payment is charged' > "$work/first.txt"
+"$work/kiosk" "$work/first.txt" > "$work/printed"
+example 'serves payment' | diff - "$work/printed"
 
 example 'fn settle(' > src/main.stet
 expect_output <<'END'
