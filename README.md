@@ -337,75 +337,108 @@ tick in the kiosk takes about as long as a request.
 ## What's proved
 
 A proof is for one size of kernel. These are for the kiosk's 32 KB, three apps and three services,
-with any allotments and state sizes, so they don't cover the smaller kernel under "Using it". The
-claims are in kernel.stet, and those about whole runs are in proved.stet.
+with any allotments and state sizes, so they don't cover the smaller kernels in the examples above.
+
+Each item ends with where to find its claims. A name such as `Kernel.request` is a call in kernel/,
+and `Kernel` alone is the type in kernel/state.stet, whose claims say which calls may change what.
+Any other name is in the file that its heading gives. Those in laws/ are laws about whole runs.
+
+### The three promises (laws/promises.stet)
 
 - **One app running out of memory never makes another's request fail.** A request is accepted
   exactly when the app hasn't crashed, isn't already busy with that service, and has its record or
   the room for one. Nothing that's done by or for another app can turn that into a refusal, or
   change the answer to `lend`, `subscribe` or `resize_data`. Nor can ticks get a request refused. A
-  call for one app changes no byte of another's memory.
-- **A completion meant for an earlier life is never delivered.** Such a job can't be entered, and
-  completing or abandoning it changes no app. After either kind of restart, an app only hears of
-  requests that it has made since.
+  call for one app changes no byte of another's memory. See `is_accepted_after_others`,
+  `is_answered_as_if_alone` and `Kernel.request`.
+- **A completion meant for an app's earlier life is never delivered after its restart.** Such a job
+  can't be entered, and completing or abandoning it changes no app. After either kind of restart, an
+  app only hears of requests that it has made since. See `hears_nothing_after_restart`,
+  `Kernel.enter`, `Kernel.complete` and `Kernel.abandon_job`.
+- **App data, free space and records always total exactly the app's allotment.** The records are
+  exactly the directory and one record for each service that the app has used since it last crashed
+  or had an ordinary restart, with no gap or overlap. An app has used a service once a request, a
+  subscription or a loan of at least one byte has been accepted. See `Kernel.usage`, `Kernel`, and
+  `Layout` in layout.stet.
+
+### Memory and restarts (laws/memory.stet)
+
+- **An app touches only its own data.** `load` and `store` work exactly when they're inside the
+  app's data and it hasn't crashed. See `Kernel.load` and `Kernel.store`.
+- **A service touches only its state and its buffer.** A driver is passed exactly its own state and
+  the bytes that were last lent to it, what it writes there is kept, and it changes no other data or
+  state. `enter` runs it once, or else returns none without running it. See `opens_only_its_own`,
+  `calls_its_driver_once` and `Kernel.enter`.
+- **New data and new service state are all zeros,** and stay as they are until they're written or
+  given up. See `Kernel.resize_data` and `Kernel`.
 - **A warm restart never changes a service's state or a subscription.** The app has the same
   records, which take the same bytes, and no data, loan, request or callback. A crash or an ordinary
-  restart leaves it no records.
+  restart leaves it no records. See `Kernel.warm_restart`, `Kernel.crash` and `Kernel.restart`.
 - **After a warm restart, neither the app nor a driver can reach its old data.** Any data that the
   app then gets is all zeros, and a driver is only passed what the new life has lent. A copy that a
-  driver had already made, such as one in its service's state, isn't erased.
-- **Data, free space and records always total the allotment.** The records are exactly the directory
-  and one record for each service that the app has used since it last crashed or had an ordinary
-  restart, with no gap or overlap. An app has used a service once a request, a subscription or a
-  loan of at least one byte has been accepted.
-- **An app touches only its own data, and a service only its state and its buffer.** `load` and
-  `store` work exactly when they're inside the app's data and it hasn't crashed. A driver is passed
-  exactly its own state and the bytes that were last lent to it, what it writes there is kept, and
-  it changes no other data or state. `enter` runs it once, or else returns none without running it.
-  New data and new service state are all zeros, and stay as they are until they're written or given
-  up.
+  driver had already made, such as one in its service's state, isn't erased. See `forgets_its_data`.
+
+### Requests and their callbacks (laws/requests.stet)
+
 - **A waiting app is served before any other is served twice.** Unless the app crashes, restarts or
   cancels, or its limit runs out, its request waits through every other call, and its job has the
   command that it asked for. A free service starts a job if any app is waiting. Only starting a job
-  moves the line, so a withdrawn request isn't a turn.
-- **Callbacks come once each, in the order that the requests ended.** When a subscribed app's
-  request ends, one callback joins its queue: `completed` with the driver's value, `abandoned`,
-  `canceled` or `timed_out`. A job can't end twice. Requests that time out in one call are queued in
-  the order that their limits ran out, and then by service. `next_callback` takes the oldest, with
-  the app's latest handler. The app hears of every one, unless it first unsubscribes, crashes or has
-  either kind of restart.
-- **Each completed job's callback is collected by its app or reported to the host, exactly once,**
-  unless the app unsubscribes first. A report has the job's service, its command and the driver's
-  value, and nothing else is ever reported. That holds through a stray `load` or `store` too.
-- **Abandoning frees the service, whatever became of the driver or the app.** It returns the job
-  that was running, and the service can then start another if any app is waiting. It changes no
-  app's data, loan, subscription, service state, use of memory or place in line. An app that isn't
-  subscribed can ask again at once. If there's no job, nothing changes.
-- **An abandoned job is over for good.** Whatever happens next, entering it runs no driver,
-  completing it answers `not_running`, and neither changes anything.
+  moves the line, so a withdrawn request isn't a turn. See `is_served_in_turn` and
+  `Kernel.start_job`.
+- **A subscribed app hears once of each request.** When its request ends, one callback joins its
+  queue: `completed` with the driver's value, `abandoned`, `canceled` or `timed_out`. It hears of
+  every one, unless it first unsubscribes, crashes or has either kind of restart. See `hears_once`
+  and `never_hears_twice`.
+- **Callbacks come in the order that the requests ended.** Requests that time out in one call are
+  queued in the order that their limits ran out, and then by service id, lowest first.
+  `next_callback` takes the oldest, with the app's latest handler. See `Kernel.complete`,
+  `Kernel.abandon_job`, `Kernel.cancel`, `Kernel.pass_ticks` and `Kernel.next_callback`.
 - **A withdrawn request never reaches a driver.** If an app is told `withdrawn`, or hears `canceled`
   or `timed_out`, no job was started for that request, and the service starts none for that app
   until it asks again. `cancel` answers `withdrawn` exactly when the request is waiting, and
   `stopping` exactly when a job that this life asked for is running. Otherwise it changes nothing.
+  See `never_starts_if_withdrawn` and `Kernel.cancel`.
 - **No request starts after its limit has run out, and none times out sooner.** One without a limit
-  never times out.
+  never times out. See `keeps_to_its_limit`.
 - **A job is asked to stop exactly when** it has been canceled, its limit has run out, or its app
-  has crashed or restarted. Its status gives a true reason, which stays until the job ends, and
-  counts the ticks since it started, up to 4,294,967,295.
+  has crashed or restarted. Its status gives a true reason, which stays until the job ends. It also
+  counts the ticks since the job started, and stays at 4,294,967,295 once it gets there. See
+  `is_asked_to_stop_when_due`, `Kernel.status`, `Kernel.pass_ticks` and `Kernel`.
 - **Canceling and ticks** end no job, carve no record, and change no data, loan, subscription or
-  service state.
-- **A refusal gives the true reason.** If there are several, it's the first in NOTES.md's order.
-- **`Kernel.new` succeeds exactly when** the allotments fit the RAM and each can hold its directory.
-- **Nothing that an app asks for makes the kernel panic.** The kernel's own code never allocates in
-  a native build, and always ends.
+  service state. See `Kernel`.
 
-The demo's drivers have claims of their own, in demo/kiosk.stet.
+### The end of a job (laws/jobs.stet)
+
+- **Abandoning frees the service, whatever became of the driver or the app.** It returns the job
+  that was running, and the service can then start another if any app is waiting. It changes no
+  app's data, loan, subscription, service state, use of memory or place in line. An app that isn't
+  subscribed can ask again at once. If there's no job, nothing changes. See
+  `serves_after_abandoning`, `Kernel.abandon_job` and `Kernel`.
+- **A job that has been completed or abandoned is over for good,** so it can't end twice. Whatever
+  happens next, entering it runs no driver, completing it answers `not_running`, and neither changes
+  anything. See `stays_over`.
+- **Each completed job's callback is collected by its app or reported to the host, exactly once,**
+  unless the app unsubscribes first. A report has the job's service, its command and the driver's
+  value, and nothing else is ever reported. That holds through a stray `load` or `store` too. See
+  `loses_no_completed_job`.
+
+### Refusals and panics (laws/safety.stet)
+
+- **A refusal gives the true reason.** If there are several, it's the first in the order under
+  "Refusals". See each of an app's calls, in kernel/app_calls.stet.
+- **`Kernel.new` succeeds exactly when** the allotments fit the RAM and each can hold its directory.
+  See `Kernel.new`.
+- **Nothing that an app asks for makes the kernel panic.** The kernel's own code never allocates in
+  a native build, and always ends. See `survives`, `survives_reading`, `boot`, and `take_step` in
+  proved.stet.
+
+### The demo's drivers (demo/kiosk.stet)
 
 - **A receipt shows only its own charge.** The reader leaves that charge's whole receipt and then
   zeros in the buffer, or only zeros. The screen keeps what fits of its last message, and then
-  zeros.
+  zeros. See `charge` and `show`.
 - **A reader that answers 0 has charged nothing,** and used no receipt number. It answers 0 exactly
-  when the receipt doesn't fit, and otherwise answers the receipt's size.
+  when the receipt doesn't fit, and otherwise answers the receipt's size. See `charge`.
 
 ### Where the proofs stop
 
@@ -443,7 +476,8 @@ The demo's drivers have claims of their own, in demo/kiosk.stet.
 - What the demo prints, what its valve answers and counts, and that each driver's answer is passed
   on to the kernel. Its scripts are compared with their saved output, and drawn ones with a ledger
   of the jobs that were completed.
-- The two whole programs here, and the timer. test/readme.sh runs them as they're shown.
+- The two whole programs here, the timer and the short script. test/readme.sh runs them as they're
+  shown.
 
 At run time, every index is still checked unless the compiler has proved it safe, and the kernel
 panics if it finds a header or a queue that it couldn't have written.
