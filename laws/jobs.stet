@@ -9,12 +9,8 @@ pub fn serves_after_abandoning(edit board: Board, service: ServiceId) -> Bool {
 
   _ = board.abandon_job(service)
 
-  // These steps make the proof quicker.
+  // This step makes the proof quicker.
   prove every app in 0..3 { board.lives_on(app, old board) }
-  prove every app in 0..3 {
-    (board.stage(app, u32(service)) is :waiting(_))
-      == ((old board).stage(app, u32(service)) is :waiting(_))
-  }
 
   board.start_job(service) is not none
 }
@@ -44,10 +40,8 @@ pub fn stays_over(
     abandoned = take_step(edit board, turn.app, turn.step)
 
     // These steps make the proof quicker.
-    prove if abandoned is some(it) { before.is_current(it) } by { cases turn.step }
-    prove board.is_over(job) by { cases turn.step }
+    prove if abandoned is some(it) { before.is_current(it) }
     prove not before.is_current(job)
-    prove abandoned != job
     if abandoned == job { return false }
   }
 
