@@ -77,20 +77,27 @@ pub fn Kernel.start_job(edit self, service: ServiceId) -> Job? {
     request =
       @in_app(app, (edit process, edit memory) => process.begin(edit memory, service)) else continue
 
-    // These steps make the proof quicker.
+    // The proof shows that the apps are unaffected so far, and then by the change to the service.
     prove @changed_only(app, old self)
-    prove @has_same_contents(u32(app), old self)
-    prove every other in 0..service_count {
-      @request_refusal(u32(app), other) == (old self).request_refusal(u32(app), other)
+    prove @is_unaffected(u32(app), old self)
+    prove every other in 0..app_count { @is_unaffected(other, old self) } by {
+      if other != u32(app) { @left_alone_is_unaffected(other, old self) }
     }
 
+    spec begun = self
     life = @life(app)
     edit serving = @service(service)
     job = Job { service, app, command: request.command, life, number: serving.jobs_started }
     watch = Watch { ticks_left: request.ticks_left }
     serving = Service { ..serving, job, watch, jobs_started: count_up(job.number), next_turn: turn }
+
+    // Without these steps, the search is long and may not succeed.
+    prove every other in 0..app_count { @is_unaffected(other, begun) } by {
+      @left_alone_is_unaffected(other, begun)
+    }
+
     prove @changed_only(app, old self)
-    prove every other in 0..app_count { @has_same_contents(other, old self) }
+    prove every other in 0..app_count { @is_unaffected(other, old self) }
     return job
   }
 

@@ -310,3 +310,33 @@ pub spec fn Kernel.changed_only(
   (every other in 0..app_count { other == u32(app) or @left_alone(other, before) })
     and every at, service in @services { service.state_size == before.services[at].state_size }
 }
+
+// Whether the app has all that it had, and its requests would get the same answers. One of them may
+// have gone from waiting to running.
+spec fn Kernel.is_unaffected(
+  self,
+  app: Int,
+  before: Kernel<ram_size, app_count, service_count>,
+) -> Bool {
+  @has_same_contents(app, before)
+    and @lives_on(app, before)
+    and @callbacks(app) == before.callbacks(app)
+    and @uncollected(app) == before.uncollected(app)
+    and every service in 0..service_count {
+      (now, was) = (@header(app, service), before.header(app, service))
+      @request_refusal(app, service) == before.request_refusal(app, service)
+        and @has_record(app, service) == before.has_record(app, service)
+        and now.handler == was.handler
+        and now.loan == was.loan
+    }
+}
+
+proof fn Kernel.left_alone_is_unaffected(
+  self,
+  app: Int,
+  before: Kernel<ram_size, app_count, service_count>,
+) {
+  require 0 <= app < app_count and @left_alone(app, before)
+  require every at, service in @services { service.state_size == before.services[at].state_size }
+  claim @is_unaffected(app, before)
+}
