@@ -1,24 +1,25 @@
 # kernel
 
-This package lets several apps share the devices and the memory of a small controller, such as a
-water kiosk's. It has no heap. Whatever a service needs to remember about an app is kept inside that
-app's own memory, so a greedy or crashed app can exhaust only itself.
+This package is a kernel for a small controller, such as a water kiosk's, on which several programs
+share the memory and the hardware. It has no heap. What it needs to remember for a program is kept
+inside that program's own memory, so a greedy or crashed program can exhaust only itself.
 
 ## The words that it uses
 
-- The **host** is your program. It holds the kernel, which is one value of a fixed size. It runs the
-  apps and passes on their calls, and tells the kernel of time in **ticks** of any length it likes.
-- An **app** is a task that the host runs, such as taking payments. Its fixed share of the RAM is
-  its **allotment**.
-- A **service** is something that the apps take turns to use, such as a card reader. An app sends it
-  a **request**, and can lend it a buffer.
-- A **driver** is the host's code that does a service's work. It runs the **device**, which is the
-  hardware.
+- An **app** is one of those programs, such as the one that takes payments. Its fixed share of the
+  RAM is its **allotment**.
+- A **life** is one run of an app, which a crash or a restart ends. An app starts each life with no
+  data.
+- A **service** is something that the apps take turns to use, such as charging a card. An app can
+  lend it a buffer, and sends it a **request** to join its **line**.
+- A **driver** is the code that does a service's work. It runs the **device**, which is the
+  hardware, such as a card reader.
 - A **job** is a request that a driver has taken up. A service runs one job at a time.
 - A **callback** tells an app how its request ended. An app **subscribes** to a service to get them,
   and gives a **handler**, which is any number that tells it what to run.
-- A **life** is one run of an app, which a crash or a restart ends. An app starts each life with no
-  data, and never hears of an earlier life's requests.
+- The **host** is the program that you write. It holds the kernel, which is one value of a fixed
+  size, runs the apps, passes on their calls and has the drivers. It tells the kernel of time in
+  **ticks**, whose length it chooses.
 
 Each allotment is divided like this:
 
@@ -76,7 +77,7 @@ fn main() {
 }
 ```
 
-These are all of the calls, by who makes them.
+These are the calls on a kernel, by who makes them.
 
 | For | Call | What it does |
 |-|-|-|
